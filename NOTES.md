@@ -1,0 +1,16 @@
+# Notes
+
+## Open questions about the spec
+- **Which value comes back when the most specific rules are equal but not identical,** such as "EU" and "eu" under an equality that ignores case? The order of declaration can't decide, so every rule has a name of its own, and the value is that of the first name in byte order.
+- **What if the equality function isn't an equivalence,** as a tolerance isn't? Two rules agree only if the function says so both ways round, and a lookup is ambiguous if any two of its most specific rules disagree. That keeps lookups and the audit in step for any function.
+- **"No matching rule is more specific than either"** is read as "than the one, or than the other". So a pair is reported only where both are among the most specific matches.
+- **Is a rule with an empty subset a mistake?** It's accepted, and matches nothing, since a list such as "the regions in the trial" may well be empty.
+
+## Rules that must always hold
+1. I get the value of the most specific rules that match my context, and am told which they are. A rule is more specific only if it matches a strict subset of the other's contexts, however either is written.
+2. I never get a value when the most specific matches disagree, or when nothing matches.
+3. Shuffling my rules never changes an answer or a report.
+4. The audit reports a pair of rules exactly when they disagree in some context where both are among the most specific matches.
+5. The context that comes with a reported pair shows that conflict when I look it up.
+6. If the audit is clean, no lookup is ambiguous.
+7. A misspelled dimension or value is refused, and never quietly matches or fails to match.
