@@ -1,0 +1,21 @@
+// Small regions for tests, in three dimensions of three values each.
+
+import bitset { BitSet }
+import ./region { Point, Region }
+
+// Bit n is set if value n is left out, so the small numbers that tests favor give large regions.
+pub type LeftOut = Int where 0 <= it <= 7
+
+pub data Sample { left_out: [LeftOut; 3] }
+
+pub fn Sample.region(self) -> Region {
+  region_of(@left_out.map(mask => [Size(0), 1, 2].filter(value => (mask >> value) & 1 == 0)))
+}
+
+pub fn region_of(allowed: [List<Size>]) -> Region {
+  Region { allowed: allowed.map(values => BitSet.of(values)) }
+}
+
+pub fn all_points() -> List<Point> {
+  List.filled_by(27, n => [Size(n / 9), Size(n / 3 % 3), Size(n % 3)])
+}
