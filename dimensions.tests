@@ -1,0 +1,56 @@
+fn service() -> Dimensions {
+  Dimensions([("region", ["us", "eu", "uk"]), ("tier", ["free", "pro"])])
+}
+
+fn allowed_by(conditions: [Subset]) -> List<List<Size>> {
+  service().region_of(conditions).allowed.map(values => values.list())
+}
+
+test "a dimension needs a name of its own, and a value" {
+  expect Dimensions([("tier", ["free"]), ("tier", ["pro"])]) fails :repeated_dimension("tier")
+  expect Dimensions([("region", ["us"]), ("tier", [])]) fails :no_values("tier")
+}
+
+test "a value that's declared twice counts once" {
+  dimensions = Dimensions([("tier", ["free", "free", "pro"])])
+  expect dimensions.region_of([]).allowed[0].list() == [0, 1]
+  expect dimensions.point_of([("tier", "pro")]) == [1]
+}
+
+test "conditions restrict only the dimensions that they name" {
+  expect allowed_by([]) == [[0, 1, 2], [0, 1]]
+  expect allowed_by([("tier", ["pro"])]) == [[0, 1, 2], [1]]
+  expect allowed_by([("tier", []), ("region", ["uk", "us", "uk"])]) == [[0, 2], []]
+}
+
+test "conditions with a wrong name are refused" {
+  expect allowed_by([("teir", ["pro"])]) fails NameError.unknown_dimension("teir")
+  expect allowed_by([("tier", ["pro", "eu"])]) fails NameError.unknown_value("tier", "eu")
+  expect allowed_by([("tier", ["pro"]), ("tier", ["free"])]) fails NameError.repeated_dimension(
+    "tier"
+  )
+}
+
+test "a context gives each dimension one known value, in any order" {
+  dimensions = service()
+  expect dimensions.point_of([("tier", "pro"), ("region", "uk")]) == [2, 1]
+  expect dimensions.point_of([("region", "uk")]) fails :missing_dimension("tier")
+  expect dimensions.point_of([("region", "UK")]) fails :unknown_value("region", "UK")
+  expect dimensions.point_of([("os", "ios")]) fails :unknown_dimension("os")
+  expect dimensions.point_of([("tier", "pro"), ("tier", "pro")]) fails :repeated_dimension("tier")
+}
+
+test "a point's context leads back to it" {
+  dimensions = service()
+  point: Point = [Size(each(0..3)), Size(each(0..2))]
+  expect dimensions.point_of(dimensions.context_of(point)) == point
+}
+
+test "errors name what's wrong" {
+  expect "{DimensionError.repeated_dimension("tier")}" == `the dimension "tier" is declared twice`
+  expect "{DimensionError.no_values("tier")}" == `the dimension "tier" has no values`
+  expect "{NameError.unknown_dimension("teir")}" == `there's no dimension "teir"`
+  expect "{NameError.unknown_value("tier", "eu")}" == `the dimension "tier" has no value "eu"`
+  expect "{NameError.repeated_dimension("tier")}" == `the dimension "tier" is given twice`
+  expect "{NameError.missing_dimension("tier")}" == `the dimension "tier" needs a value`
+}
