@@ -1,0 +1,110 @@
+import specificity { Candidate, Dimensions, Rule, RuleError, Setting, equal }
+
+fn service() -> Dimensions {
+  Dimensions([("region", ["us", "eu", "uk"]), ("tier", ["free", "pro"]), ("platform", ["web"])])
+}
+
+fn context(region: Str, tier: Str) -> specificity.Context {
+  [("region", region), ("tier", tier), ("platform", "web")]
+}
+
+// These all match a pro in the EU, and none is more specific than another.
+fn rivals<Value: Owned>(take a: Value, take b: Value, take c: Value) -> List<Rule<Value>> {
+  [
+    Rule { name: "c", when: [("tier", ["pro"])], value: c },
+    Rule { name: "a", when: [("region", ["eu", "uk"])], value: a },
+    Rule { name: "b", when: [("region", ["eu", "us"])], value: b },
+  ]
+}
+
+fn same_word(a: Text, b: Text) -> Bool { a.equals_no_case_ascii(b) }
+fn within(a: Int, b: Int, tolerance: Int) -> Bool { (a - b).abs() <= tolerance }
+
+test "the most specific match wins" {
+  rules: List<Rule<Int>> = [
+    Rule { name: "uk", when: [("region", ["uk"])], value: 3 },
+    Rule { name: "default", value: 1 },
+    Rule { name: "europe", when: [("region", ["eu", "uk"])], value: 2 },
+  ]
+
+  limit = Setting(service(), rules, equal)
+  expect limit.lookup(context("us", "free")) == :found(1, ["default"])
+  expect limit.lookup(context("eu", "free")) == :found(2, ["europe"])
+  expect limit.lookup(context("uk", "free")) == :found(3, ["uk"])
+}
+
+test "nothing matches outside the rules, or a rule with an empty subset" {
+  rules: List<Rule<Int>> = [
+    Rule { name: "pro", when: [("tier", ["pro"])], value: 1 },
+    Rule { name: "trial", when: [("region", [])], value: 2 },
+  ]
+
+  limit = Setting(service(), rules, equal)
+  expect limit.lookup(context("us", "free")) == :no_match
+  expect limit.lookup(context("us", "pro")) == :found(1, ["pro"])
+  expect Setting<Int>.new(service(), [], equal).lookup(context("us", "pro")) == :no_match
+}
+
+test "a condition that allows every value doesn't make a rule more specific" {
+  rules: List<Rule<Int>> = [
+    Rule { name: "default", value: 1 },
+    Rule { name: "wordy", when: [("tier", ["pro", "free"]), ("platform", ["web"])], value: 2 },
+  ]
+
+  expect Setting(service(), rules, equal).lookup(context("us", "pro"))
+    == :ambiguous([Candidate { rule: "default", value: 1 }, Candidate { rule: "wordy", value: 2 }])
+}
+
+test "matching fewer contexts isn't enough to win" {
+  rules: List<Rule<Int>> = [
+    Rule { name: "europe", when: [("region", ["eu", "uk"])], value: 1 },
+    Rule { name: "few", when: [("region", ["eu", "us"]), ("tier", ["pro"])], value: 2 },
+  ]
+
+  expect Setting(service(), rules, equal).lookup(context("eu", "pro")) is :ambiguous(_)
+}
+
+test "rules that agree are all named, and the first name gives the value" {
+  word = Setting<Text>.new(service(), rivals<Text>("On", "ON", "on"), same_word)
+  expect word.lookup(context("eu", "pro")) == :found("On", ["a", "b", "c"])
+}
+
+test "two values that are each close to a third can still disagree" {
+  limit = Setting(service(), rivals(10, 9, 11), within(_, _, 1))
+  expect limit.lookup(context("eu", "free")) == :found(10, ["a", "b"])
+  expect limit.lookup(context("eu", "pro")) is :ambiguous([_, _, _])
+}
+
+test "a rule never disagrees with itself" {
+  ratio = Setting(service(), [Rule { name: "unknown", value: 0.0 / 0.0 }], equal)
+  expect ratio.lookup(context("us", "pro")) is :found(_, ["unknown"])
+}
+
+test "with no dimensions, there's one context" {
+  limit = Setting(Dimensions([]), [Rule { name: "only", value: 1 }], equal)
+  expect limit.lookup([]) == :found(1, ["only"])
+}
+
+test "a wrong context is refused, even if a rule would match anything" {
+  limit = Setting(service(), [Rule { name: "default", value: 1 }], equal)
+  expect limit.lookup(context("mars", "pro")) fails :unknown_value("region", "mars")
+  expect limit.lookup([("region", "us")]) fails :missing_dimension("tier")
+}
+
+test "the same mistake is reported in either order" {
+  var rules: List<Rule<Int>> = [
+    Rule { name: "a", when: [("tier", ["gold"])], value: 1 },
+    Rule { name: "b", when: [("os", ["ios"])], value: 1 },
+  ]
+
+  if each(false, true) { rules.reverse() }
+  expect Setting(service(), rules, equal) fails :bad_condition("a", :unknown_value("tier", "gold"))
+  rules.push(Rule { name: "a", value: 2 })
+  expect Setting(service(), rules, equal) fails :repeated_name("a")
+}
+
+test "errors name the rule" {
+  expect "{RuleError.repeated_name("a")}" == `two rules are named "a"`
+  expect "{RuleError.bad_condition("a", :unknown_dimension("os"))}"
+    == `in the rule "a", there's no dimension "os"`
+}
