@@ -1,0 +1,99 @@
+// A slow model, written from the spec's words. It lists every context, and shares no code with the
+// package.
+
+import random
+import specificity { Answer, Candidate, Context, Dimensions, Rule, Setting, Subset }
+
+// Only the first is an equivalence.
+pub type Equality = exact | within_one | at_most | nothing_equal
+
+pub data World { dimensions: List<Subset>, rules: List<Rule<Int>>, equality: Equality }
+
+fn are_equal(a: Int, b: Int, equality: Equality) -> Bool {
+  match equality {
+    :exact => a == b
+    :within_one => (a - b).abs() <= 1
+    :at_most => a <= b
+    :nothing_equal => false
+  }
+}
+
+pub fn World.setting(self) -> Setting<Int> {
+  Setting(Dimensions(@dimensions), @rules, are_equal(_, _, @equality))
+}
+
+pub fn World.contexts(self) -> List<Context> {
+  var contexts: List<Context> = [[]]
+  for (dimension, values) in @dimensions {
+    contexts = contexts.flat_map(start => values.map(value => start + [(dimension, value)]))
+  }
+
+  contexts
+}
+
+fn matches(rule: Rule<Int>, context: Context) -> Bool {
+  rule.when.all(((dimension, values)) => values.any(value => context.has((dimension, value))))
+}
+
+pub fn World.disagree(self, a: Rule<Int>, b: Rule<Int>) -> Bool {
+  a.name != b.name
+    and not (are_equal(a.value, b.value, @equality) and are_equal(b.value, a.value, @equality))
+}
+
+// Returns each context with its most specific matches, in order of name.
+pub fn World.winners(self) -> List<(Context, List<Rule<Int>>)> {
+  contexts = @contexts()
+  matched = Map.of(@rules, rule => (rule.name, Set.of(contexts.filter(c => matches(rule, c)))))
+  contexts.map(context => {
+    matching = @rules.filter(rule => matches(rule, context)).sorted_by(rule => rule.name)
+    winners = matching.filter(rule => {
+      not matching.any(other => is_strict_subset(matched[other.name], matched[rule.name]))
+    })
+
+    (context, winners)
+  })
+}
+
+fn is_strict_subset(a: Set<Context>, b: Set<Context>) -> Bool { a.size < b.size and b.has_all(a) }
+
+pub fn World.answer(self, winners: [Rule<Int>]) -> Answer<Int> {
+  if winners.is_empty() {
+    :no_match
+  } else if winners.any(a => winners.any(b => @disagree(a, b))) {
+    :ambiguous(winners.map(rule => Candidate { rule: rule.name, value: rule.value }))
+  } else {
+    :found(winners[0].value, winners.map(rule => rule.name))
+  }
+}
+
+// Returns up to 14 rules over up to four dimensions. Many rules narrow an earlier one, since
+// independent rules would seldom override each other.
+pub fn random_world(seed: u64, equality: Equality) -> World {
+  var rng = random.new(seed), dimensions = List<Subset>(), rules = List<Rule<Int>>()
+  for number in 0..rng.below(5) {
+    dimensions.push(("d{number}", List.filled_by(1 + rng.below(3), value => "v{value}")))
+  }
+
+  for number in 0..rng.below(15) {
+    var when = Map<Text, List<Text>>()
+    if rng.below(3) > 0 and rng.choice(rules) is some(parent) { when = Map.of_pairs(parent.when) }
+    for (dimension, values) in dimensions {
+      if rng.below(3) > 0 { continue }
+      var chosen = (when.get(dimension) else values).filter(_ => rng.below(2) == 0)
+      if chosen.is_empty() and rng.below(8) > 0 { chosen.push(values[rng.below(values.size)]) }
+      when[dimension] = chosen
+    }
+
+    conditions = when.map((dimension, values) => (dimension, values))
+    rules.push(Rule { name: "{rng.below(10)}-{number}", when: conditions, value: rng.below(3) })
+  }
+
+  World { dimensions, rules, equality }
+}
+
+pub fn World.shuffled(self, seed: u64) -> World {
+  var rng = random.new(seed), rules = copy @rules
+  rng.shuffle(edit rules)
+  for edit rule in rules { rng.shuffle(edit rule.when) }
+  World { ..self, rules }
+}
