@@ -21,6 +21,12 @@ pub fn Region.first_point(self) -> Point? {
   point
 }
 
+pub fn Region.overlaps(self, other: Region) -> Bool {
+  require other.allowed.size == @allowed.size
+
+  every dimension in 0..@allowed.size { @allowed[dimension].has_any(other.allowed[dimension]) }
+}
+
 // Whether this region's points are a strict subset of the other's. Comparing a dimension at a time
 // is only right if this region isn't empty, and an empty one never matches, so it's never compared.
 pub fn Region.is_narrower_than(self, other: Region) -> Bool {

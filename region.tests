@@ -20,3 +20,9 @@ test "narrower means a strict subset of the points" (first: Sample, second: Samp
   if in_a.is_empty() { return }
   expect a.is_narrower_than(b) == (in_b.has_all(in_a) and in_a.size < in_b.size)
 }
+
+test "regions overlap if they share a point" (first: Sample, second: Sample) {
+  a = first.region()
+  b = second.region()
+  expect a.overlaps(b) == all_points().any(point => a.contains(point) and b.contains(point))
+}

@@ -1,0 +1,91 @@
+// Finds a point of a region that none of some other regions cover.
+//
+// This is as hard as Boolean satisfiability, and the search is the usual one for that (DPLL). It
+// first cuts away what it can with no guess, and only then splits the region in two. It works on
+// whole sets of values, so it never lists the points.
+
+import ./region { Point, Region }
+
+// A piece of the region that's still to be searched, and the covers that may reach into it. A cover
+// is a position in a list of regions.
+data Piece { region: Region, covers: List<Size> }
+
+// Returns a point of `region` that's outside `regions[cover]` for every cover, if there is one.
+pub fn uncovered_point(take region: Region, regions: [Region], take covers: List<Size>) -> Point? {
+  // A stack takes the place of recursion, since there can be a split for each of many covers.
+  var pending: List<Piece> = [Piece { region, covers }]
+  while pending.pop() is some(next) {
+    piece = simplified(next, regions) else continue
+    if piece.covers.is_empty() {
+      if piece.region.first_point() is some(point) { return point }
+    } else {
+      (inside, outside) = split(piece, regions)
+      pending.push(inside)
+      pending.push(outside)
+    }
+  }
+
+  none
+}
+
+// Cuts away each cover that the piece sticks out of in only one dimension, since what's left is
+// then still a region. It drops the covers that miss the piece, and returns none if one covers it
+// all.
+fn simplified(take piece: Piece, regions: [Region]) -> Piece? {
+  var region = take piece.region, covers = take piece.covers
+  loop {
+    var remaining = List<Size>(), has_shrunk = false
+    for cover in covers {
+      if not region.overlaps(regions[cover]) { continue }
+      dimension = try way_out(region, regions[cover], 0)
+      if way_out(region, regions[cover], dimension + 1) is none {
+        region.allowed[dimension].remove_all(regions[cover].allowed[dimension])
+        has_shrunk = true
+      } else {
+        remaining.push(cover)
+      }
+    }
+
+    if not has_shrunk { return Piece { region, covers: remaining } }
+    covers = remaining
+  }
+}
+
+// Returns the first dimension from `start` on in which the region has a value that the cover lacks.
+fn way_out(region: Region, cover: Region, start: Size) -> Size? {
+  for dimension in start..region.allowed.size {
+    if not cover.allowed[dimension].has_all(region.allowed[dimension]) { return dimension }
+  }
+
+  none
+}
+
+// Splits a piece along one dimension, into the values that a cover allows there and the others.
+fn split(piece: Piece, regions: [Region]) -> (Piece, Piece) {
+  (cover, dimension) = choose_split(piece, regions)
+  var inside = copy piece, outside = copy piece
+  inside.region.allowed[dimension].retain_all(regions[cover].allowed[dimension])
+  outside.region.allowed[dimension].remove_all(regions[cover].allowed[dimension])
+  (inside, outside)
+}
+
+// Picks the cover with the fewest ways out, and of those the dimension that settles the most covers
+// for each value that it has left. Any way out of any cover would give the right answer.
+fn choose_split(piece: Piece, regions: [Region]) -> (Size, Size) {
+  allowed = piece.region.allowed
+  var demand = List.filled(allowed.size, 0), tightest = Size(0), fewest = List<Size>()
+  for cover in piece.covers {
+    var ways_out = List<Size>()
+    for dimension, values in allowed {
+      if not regions[cover].allowed[dimension].has_all(values) {
+        ways_out.push(dimension)
+        demand[dimension] += 1
+      }
+    }
+
+    if fewest.is_empty() or ways_out.size < fewest.size { (tightest, fewest) = (cover, ways_out) }
+  }
+
+  best = fewest.max_by(dimension => F64(demand[dimension]) / F64(allowed[dimension].count()))
+  (tightest, best else panic("a simplified piece has a way out of each of its covers"))
+}

@@ -1,0 +1,51 @@
+import random
+import ./region_samples { Sample, all_points, region_of }
+
+fn outside_all(region: Region, covers: [Region]) -> Point? {
+  uncovered_point(region, covers, List.filled_by(covers.size, cover => Size(cover)))
+}
+
+fn check_against_every_point(region: Region, covers: [Region]) {
+  free = all_points().filter(p => region.contains(p) and not covers.any(c => c.contains(p)))
+  if outside_all(region, covers) is some(point) {
+    expect free.has(point)
+  } else {
+    expect free.is_empty()
+  }
+}
+
+test "it finds an uncovered point exactly when there is one" (
+  region: Sample,
+  covers: List<Sample>,
+) {
+  check_against_every_point(region.region(), covers.map(cover => cover.region()))
+}
+
+// No cover here can be cut away at first, so each of these searches has to split.
+test "it's right when many small covers leave little or nothing" {
+  var rng = random.new(1)
+  for _ in 0..500 {
+    covers = List.filled_by(8 + rng.below(30), _ => {
+      Sample { left_out: [1 + rng.below(6), 1 + rng.below(6), rng.below(7)] }.region()
+    })
+
+    check_against_every_point(Sample { left_out: [0, 0, 0] }.region(), covers)
+  }
+}
+
+test "it finds the one point that's left, wherever that is" {
+  var points = all_points()
+  gap = points.remove(each(0..27))
+  covers = points.map(point => region_of(point.map(value => [value])))
+  expect outside_all(Sample { left_out: [0, 0, 0] }.region(), covers) == gap
+}
+
+test "it doesn't list the points" {
+  // Cover n has the points whose first 1 is in dimension n, so only one of 2^200 is left.
+  covers = List.filled_by(200, n => {
+    region_of(List.filled_by(200, at => if at < n { [0] } else if at == n { [1] } else { [0, 1] }))
+  })
+
+  everything = region_of(List.filled_by(200, _ => [0, 1]))
+  expect outside_all(everything, covers.reversed()) == List.filled(200, Size(0))
+}
