@@ -27,8 +27,16 @@ pub fn Region.overlaps(self, other: Region) -> Bool {
   every dimension in 0..@allowed.size { @allowed[dimension].has_any(other.allowed[dimension]) }
 }
 
+pub fn Region.intersection(self, other: Region) -> Region {
+  require other.allowed.size == @allowed.size
+
+  var allowed = copy @allowed
+  for dimension in 0..allowed.size { allowed[dimension].retain_all(other.allowed[dimension]) }
+  Region { allowed }
+}
+
 // Whether this region's points are a strict subset of the other's. Comparing a dimension at a time
-// is only right if this region isn't empty, and an empty one never matches, so it's never compared.
+// is only exact if neither is empty. That's enough, since an empty one matches no context.
 pub fn Region.is_narrower_than(self, other: Region) -> Bool {
   require other.allowed.size == @allowed.size
 

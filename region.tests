@@ -26,3 +26,11 @@ test "regions overlap if they share a point" (first: Sample, second: Sample) {
   b = second.region()
   expect a.overlaps(b) == all_points().any(point => a.contains(point) and b.contains(point))
 }
+
+test "an intersection has the points that are in both" (first: Sample, second: Sample) {
+  a = first.region()
+  b = second.region()
+  for point in all_points() {
+    expect a.intersection(b).contains(point) == (a.contains(point) and b.contains(point))
+  }
+}

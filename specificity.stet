@@ -44,6 +44,22 @@ pub type Answer<Value: Owned> =
   | no_match
   | ambiguous(List<Candidate<Value>>)
 
+// Two rules that disagree, and a context in which both are among the most specific matches. The
+// first is the one whose name comes first.
+pub data Conflict<Value: Owned> {
+  first: Candidate<Value>,
+  second: Candidate<Value>,
+  context: Context,
+}
+
+Conflict<Value: Owned + Shown> is Shown {
+  fn text(self) -> Text {
+    choices = @context.map(((dimension, value)) => "{dimension}={value}")
+    place = if choices.is_empty() { "" } else { " when {choices.join(", ")}" }
+    "\"{@first.rule}\" gives {@first.value} but \"{@second.rule}\" gives {@second.value}{place}"
+  }
+}
+
 // One setting's rules. They're kept in order of name, so that nothing can depend on the order in
 // which they were declared. Each has its region at the same position.
 pub type Setting<Value: Owned + Copy> {
@@ -90,6 +106,23 @@ pub fn Setting.lookup(self, context: Context) -> Answer<Value> fails NameError {
   }
 
   :found(@rules[winners[0]].value, winners.map(rule => @rules[rule].name))
+}
+
+// Returns each pair of rules that makes some lookup ambiguous, once and in order of their names. It
+// can take time that's exponential in the number of dimensions.
+pub fn Setting.audit(self) -> List<Conflict<Value>> {
+  narrower = ranking.narrower_rules(@regions)
+  var conflicts = List<Conflict<Value>>()
+  for a in 0..@rules.size {
+    for b in a + 1..@rules.size {
+      if not (@regions[a].overlaps(@regions[b]) and @disagree(a, b)) { continue }
+      point = ranking.tied_point(@regions, narrower, a, b) else continue
+      context = @dimensions.context_of(point)
+      conflicts.push(Conflict { first: @candidate(a), second: @candidate(b), context })
+    }
+  }
+
+  conflicts
 }
 
 // It asks both ways round, so that a lopsided function can't make the rules' names matter.

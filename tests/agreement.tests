@@ -1,6 +1,7 @@
 // Compares the package with the model, in every context of many small worlds.
 
-import ./model { Equality, random_world }
+import specificity
+import ./model { Equality, World, random_world }
 
 test "lookups give the model's answers" (seed: u64, equality: Equality) {
   world = random_world(seed, equality)
@@ -15,5 +16,42 @@ test "shuffling the rules changes nothing" (seed: u64, shuffle_seed: u64, equali
   world = random_world(seed, equality)
   setting = world.setting()
   shuffled = world.shuffled(shuffle_seed).setting()
+  expect shuffled.audit() == setting.audit()
   for context in world.contexts() { expect shuffled.lookup(context) == setting.lookup(context) }
+}
+
+fn check_audit(world: World) {
+  setting = world.setting()
+  conflicts = setting.audit()
+  expect conflicts.map(found => (found.first.rule, found.second.rule)) == world.conflicting_pairs()
+  for conflict in conflicts {
+    expect setting.lookup(conflict.context) is :ambiguous(candidates)
+      and candidates.has(conflict.first)
+      and candidates.has(conflict.second)
+  }
+
+  expect conflicts.is_empty() == world.contexts().all(c => setting.lookup(c) is not :ambiguous(_))
+}
+
+test "an audit reports the model's pairs, with contexts that show them" (
+  seed: u64,
+  equality: Equality,
+) {
+  check_audit(random_world(seed, equality))
+}
+
+test "an audit is right for every three rules over two small dimensions" {
+  subsets: List<List<Text>> = [[], ["0"], ["1"], ["0", "1"]]
+  var shapes = List<List<specificity.Subset>>()
+  for x in subsets {
+    for y in subsets { shapes.push([("x", x), ("y", y)]) }
+  }
+
+  for number in 0..shapes.size.pow(3) {
+    rules = List.filled_by(3, at => {
+      specificity.Rule { name: "{at}", when: shapes[number / 16.pow(at) % 16], value: at % 2 }
+    })
+
+    check_audit(World { dimensions: shapes[15], rules, equality: :exact })
+  }
 }

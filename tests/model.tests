@@ -66,6 +66,20 @@ pub fn World.answer(self, winners: [Rule<Int>]) -> Answer<Int> {
   }
 }
 
+// Returns the names of each two rules that disagree in a context where both win, in order.
+pub fn World.conflicting_pairs(self) -> List<(Text, Text)> {
+  var pairs = Set<(Text, Text)>()
+  for (_, winners) in @winners() {
+    for a in winners {
+      for b in winners {
+        if a.name < b.name and @disagree(a, b) { pairs.add((a.name, b.name)) }
+      }
+    }
+  }
+
+  pairs.keys().sorted()
+}
+
 // Returns up to 14 rules over up to four dimensions. Many rules narrow an earlier one, since
 // independent rules would seldom override each other.
 pub fn random_world(seed: u64, equality: Equality) -> World {
