@@ -1,0 +1,96 @@
+// Times building, looking up and auditing on large sets of rules, and checks each audit's size.
+
+import random
+import specificity { Context, Dimensions, Rule, Setting, Subset, equal }
+
+data Workload { title: Text, dimensions: List<Subset>, rules: List<Rule<Int>>, conflicts: Size }
+
+fn numbered(count: Size) -> List<Text> { List.filled_by(count, number => "{number}") }
+
+// Each tenant overrides a default, and again for its pro tier.
+fn tenants(count: Size) -> Workload {
+  var rules: List<Rule<Int>> = [Rule { name: "default", value: 0 }]
+  for tenant in numbered(count) {
+    rules.push(Rule { name: tenant, when: [("tenant", [tenant])], value: 1 })
+    rules.push(Rule { name: "{tenant}+", when: [("tenant", [tenant]), ("tier", ["1"])], value: 2 })
+  }
+
+  dimensions: List<Subset> = [
+    ("region", numbered(30)),
+    ("tier", numbered(4)),
+    ("tenant", numbered(count)),
+  ]
+  Workload { title: "{count} tenants", dimensions, rules, conflicts: 0 }
+}
+
+// Each level's rule ties with each region's, and a rule for their cell settles all but the
+// diagonal.
+fn grid(side: Size) -> Workload {
+  var rules = List<Rule<Int>>()
+  for x in numbered(side) {
+    rules.push(Rule { name: "level {x}", when: [("level", [x])], value: 1 })
+    rules.push(Rule { name: "region {x}", when: [("region", [x])], value: 2 })
+    for y in numbered(side).filter(y => y != x) {
+      rules.push(Rule { name: "{x} {y}", when: [("level", [x]), ("region", [y])], value: 3 })
+    }
+  }
+
+  dimensions: List<Subset> = [("level", numbered(side)), ("region", numbered(side))]
+  Workload { title: "a grid of side {side}", dimensions, rules, conflicts: side }
+}
+
+// Each rule is inside the one before, so many of them match at once.
+fn nested(count: Size) -> Workload {
+  levels = numbered(count)
+  rules = List.filled_by(count, at => {
+    Rule { name: at.zero_pad(6), when: [("level", levels[at..])], value: at }
+  })
+
+  Workload { title: "{count} nested ranges", dimensions: [("level", levels)], rules, conflicts: 0 }
+}
+
+// Two defaults disagree, but only where every pigeon has a hole to itself, and there's one pigeon
+// too many. That's a known bad case for this kind of search.
+fn pigeons(holes: Size) -> Workload {
+  var rules: List<Rule<Int>> = [Rule { name: "a", value: 1 }, Rule { name: "b", value: 2 }]
+  for second in 0..=holes {
+    for first in 0..second {
+      for hole in numbered(holes) {
+        when: List<Subset> = [("{first}", [hole]), ("{second}", [hole])]
+        rules.push(Rule { name: "{first} {second} {hole}", when, value: 3 })
+      }
+    }
+  }
+
+  dimensions = numbered(holes + 1).map(pigeon => (pigeon, numbered(holes)))
+  Workload { title: "{holes + 1} pigeons", dimensions, rules, conflicts: 0 }
+}
+
+fn measure(workload: Workload) {
+  var rng = random.new(1)
+  contexts: List<Context> = List.filled_by(1000, _ => {
+    workload.dimensions.map(((name, values)) => (name, values[rng.below(values.size)]))
+  })
+
+  started = Clock.monotonic()
+  setting = Setting(Dimensions(workload.dimensions), workload.rules, equal)
+  built = Clock.monotonic()
+  found = contexts.count(context => setting.lookup(context) is :found(_, _))
+  looked_up = Clock.monotonic()
+  conflicts = setting.audit()
+  audited = Clock.monotonic()
+
+  if conflicts.size != workload.conflicts { panic("{workload.title}: {conflicts.size} conflicts") }
+  Console.print(
+    "{workload.title}, {workload.rules.size} rules: built in {(built - started).ms()} ms"
+  )
+  Console.print("  {contexts.size} lookups in {(looked_up - built).ms()} ms, {found} with a value")
+  Console.print("  audited in {(audited - looked_up).ms()} ms, with {conflicts.size} conflicts")
+}
+
+fn main() {
+  measure(tenants(5000))
+  measure(grid(100))
+  measure(nested(1000))
+  measure(pigeons(9))
+}
