@@ -5,10 +5,51 @@ import bitset { BitSet }
 import ./region { Point, Region }
 import ./search
 
+// The rule matches the point, and no rule that matches it has a strict subset of the rule's points.
+pub spec fn wins_at(regions: [Region], rule: Int, point: [Size]) -> Bool {
+  0 <= rule < regions.size and regions[rule].has_point(point) and every other in 0..regions.size {
+    not (regions[other].has_point(point) and regions[other].is_strict_subset_of(regions[rule]))
+  }
+}
+
+pub spec fn is_ascending(rules: [Size]) -> Bool {
+  every later in 0..rules.size {
+    every earlier in 0..later { rules[earlier] < rules[later] }
+  }
+}
+
+// `narrower[rule]` has the rules that override that rule, as far as they both match anything.
+pub spec fn lists_narrower(regions: [Region], narrower: [BitSet]) -> Bool {
+  narrower.size == regions.size
+    and every rule in 0..regions.size { has_narrower(regions, regions[rule], narrower[rule]) }
+}
+
+spec fn has_narrower(regions: [Region], region: Region, narrower: BitSet) -> Bool {
+  every other in 0..regions.size {
+    if region.is_inhabited() and regions[other].is_inhabited() {
+      narrower.has(other) == regions[other].is_strict_subset_of(region)
+    }
+  }
+}
+
 // Returns the rules that match the point and have no narrower rule that matches it, in order.
 pub fn most_specific(regions: [Region], point: Point) -> List<Size> {
+  claim every rule in result { wins_at(regions, rule, point) }
+  claim every rule in 0..regions.size {
+    if wins_at(regions, rule, point) { result.has(rule) }
+  }
+
+  claim is_ascending(result)
+
   var matching = List<Size>()
   for rule, region in regions {
+    invariant every found in matching { found < rule and regions[found].has_point(point) }
+    invariant every done in 0..rule {
+      if regions[done].has_point(point) { matching.has(done) }
+    }
+
+    invariant is_ascending(matching)
+
     if region.contains(point) { matching.push(rule) }
   }
 
@@ -17,19 +58,37 @@ pub fn most_specific(regions: [Region], point: Point) -> List<Size> {
 
 // Returns, for each rule, the rules that are narrower. An audit works this out once for all pairs.
 pub fn narrower_rules(regions: [Region]) -> List<BitSet> {
-  regions.map(region => {
-    var narrower = BitSet.new()
-    for rule, other in regions {
-      if other.is_narrower_than(region) { narrower.add(rule) }
-    }
+  claim lists_narrower(regions, result)
 
-    narrower
-  })
+  regions.map(region => rules_narrower_than(regions, region))
+}
+
+fn rules_narrower_than(regions: [Region], region: Region) -> BitSet {
+  claim has_narrower(regions, region, result)
+
+  var narrower = BitSet.new()
+  for rule, other in regions {
+    invariant has_narrower(regions[..rule], region, narrower)
+    invariant every later in rule..regions.size { not narrower.has(later) }
+
+    if other.is_narrower_than(region) { narrower.add(rule) }
+  }
+
+  narrower
 }
 
 // Returns a point where rules a and b are both among the most specific, if there is one. That's a
 // point in both their regions, and in none that's narrower than either.
 pub fn tied_point(regions: [Region], narrower: [BitSet], a: Size, b: Size) -> Point? {
+  proved require lists_narrower(regions, narrower)
+  claim if result is some(point) {
+    wins_at(regions, a, point) and wins_at(regions, b, point)
+  } else {
+    every point: Point {
+      not (wins_at(regions, a, point) and wins_at(regions, b, point))
+    }
+  }
+
   // The search would find this too, but only after listing all that a broad rule gives way to.
   if narrower[a].has(b) or narrower[b].has(a) { return none }
 

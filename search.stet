@@ -10,11 +10,35 @@ import ./region { Point, Region }
 // is a position in a list of regions.
 data Piece { region: Region, covers: List<Size> }
 
+pub spec fn is_covered(regions: [Region], covers: [Size], point: [Size]) -> Bool {
+  any cover in covers { cover < regions.size and regions[cover].has_point(point) }
+}
+
+// The piece has this point, and none of its covers do.
+spec fn Piece.is_open_at(self, regions: [Region], point: [Size]) -> Bool {
+  @region.has_point(point) and not is_covered(regions, @covers, point)
+}
+
 // Returns a point of `region` that's outside `regions[cover]` for every cover, if there is one.
 pub fn uncovered_point(take region: Region, regions: [Region], take covers: List<Size>) -> Point? {
+  claim if result is some(point) {
+    (old region).has_point(point) and not is_covered(regions, old covers, point)
+  } else {
+    every point: Point {
+      if (old region).has_point(point) { is_covered(regions, old covers, point) }
+    }
+  }
+
+  spec whole = Piece { region, covers }
+
   // A stack takes the place of recursion, since there can be a split for each of many covers.
   var pending: List<Piece> = [Piece { region, covers }]
   while pending.pop() is some(next) {
+    invariant every point: Point {
+      whole.is_open_at(regions, point)
+        == any waiting in pending { waiting.is_open_at(regions, point) }
+    }
+
     piece = simplified(next, regions) else continue
     if piece.covers.is_empty() {
       if piece.region.first_point() is some(point) { return point }
@@ -32,14 +56,45 @@ pub fn uncovered_point(take region: Region, regions: [Region], take covers: List
 // then still a region. It drops the covers that miss the piece, and returns none if one covers it
 // all.
 fn simplified(take piece: Piece, regions: [Region]) -> Piece? {
+  claim every point: Point {
+    (old piece).is_open_at(regions, point)
+      == (result is some(rest) and rest.is_open_at(regions, point))
+  }
+
+  spec whole = piece
   var region = take piece.region, covers = take piece.covers
   loop {
+    invariant every point: Point {
+      whole.is_open_at(regions, point)
+        == (region.has_point(point) and not is_covered(regions, covers, point))
+    }
+
     var remaining = List<Size>(), has_shrunk = false
-    for cover in covers {
+    for at, cover in covers {
+      invariant every point: Point {
+        whole.is_open_at(regions, point)
+          == (region.has_point(point)
+            and not is_covered(regions, remaining, point)
+            and not is_covered(regions, covers[at..], point))
+      }
+
       if not region.overlaps(regions[cover]) { continue }
       dimension = try way_out(region, regions[cover], 0)
       if way_out(region, regions[cover], dimension + 1) is none {
+        spec uncut = region
+        prove every point: Point {
+          if uncut.has_point(point) {
+            regions[cover].has_point(point)
+              == regions[cover].allowed[dimension].has(point[dimension])
+          }
+        }
+
         region.allowed[dimension].remove_all(regions[cover].allowed[dimension])
+        prove every point: Point {
+          region.has_point(point)
+            == (uncut.has_point(point) and not regions[cover].has_point(point))
+        }
+
         has_shrunk = true
       } else {
         remaining.push(cover)
@@ -53,6 +108,13 @@ fn simplified(take piece: Piece, regions: [Region]) -> Piece? {
 
 // Returns the first dimension from `start` on in which the region has a value that the cover lacks.
 fn way_out(region: Region, cover: Region, start: Size) -> Size? {
+  claim if result is some(found) { start <= found < region.allowed.size }
+  claim every dimension in start..(result else region.allowed.size) {
+    every value: Size {
+      if region.allowed[dimension].has(value) { cover.allowed[dimension].has(value) }
+    }
+  }
+
   for dimension in start..region.allowed.size {
     if not cover.allowed[dimension].has_all(region.allowed[dimension]) { return dimension }
   }
@@ -62,6 +124,11 @@ fn way_out(region: Region, cover: Region, start: Size) -> Size? {
 
 // Splits a piece along one dimension, into the values that a cover allows there and the others.
 fn split(piece: Piece, regions: [Region]) -> (Piece, Piece) {
+  claim every point: Point {
+    piece.is_open_at(regions, point)
+      == (result.0.is_open_at(regions, point) or result.1.is_open_at(regions, point))
+  }
+
   (cover, dimension) = choose_split(piece, regions)
   var inside = copy piece, outside = copy piece
   inside.region.allowed[dimension].retain_all(regions[cover].allowed[dimension])
