@@ -11,6 +11,7 @@ pub type Context = List<(Text, Text)>
 
 // A name's position in its Set is its number.
 pub type Dimensions { names: Set<Text>, values: List<Set<Text>> }
+  claim @names.size == @values.size
 
 pub type DimensionError = repeated_dimension(Text) | no_values(Text)
 
@@ -41,10 +42,88 @@ NameError is Shown {
   }
 }
 
+// These are the declared dimensions, each with its declared values, and there are no others.
+internal spec fn Dimensions.is_declared_by(self, declared: [Subset]) -> Bool {
+  @values.size == declared.size and every at in 0..declared.size {
+    @names.position(declared[at].0) == at
+      and every value: Text { @values[at].has(value) == declared[at].1.has(value) }
+  }
+}
+
+// The point has a declared value for each dimension.
+internal spec fn Dimensions.has_point(self, point: [Size]) -> Bool {
+  point.size == @values.size
+    and every dimension in 0..point.size { point[dimension] < @values[dimension].size }
+}
+
+// The point's value in the dimension with this name is the value with that name.
+internal spec fn Dimensions.is_chosen(self, point: [Size], name: Str, value: Str) -> Bool {
+  @names.position(name) is some(dimension)
+    and dimension < @values.size
+    and dimension < point.size
+    and @values[dimension].position(value) is some(number)
+    and number == point[dimension]
+}
+
+// The spec's meaning of "matches".
+internal spec fn Dimensions.matches(self, conditions: [Subset], point: [Size]) -> Bool {
+  @has_point(point) and every condition in conditions {
+    any value in condition.1 { @is_chosen(point, condition.0, value) }
+  }
+}
+
+internal spec fn Dimensions.declares(self, name: Str, value: Str) -> Bool {
+  @names.position(name) is some(dimension)
+    and dimension < @values.size
+    and @values[dimension].has(value)
+}
+
+// Each condition is on a different declared dimension, and lists only its declared values.
+internal spec fn Dimensions.accepts_conditions(self, conditions: [Subset]) -> Bool {
+  conditions.all_distinct(condition => condition.0) and every condition in conditions {
+    @names.has(condition.0) and every value in condition.1 { @declares(condition.0, value) }
+  }
+}
+
+// The context gives each dimension one of its declared values, and has nothing else.
+internal spec fn Dimensions.accepts_context(self, context: [(Text, Text)]) -> Bool {
+  context.all_distinct(choice => choice.0)
+    and (every choice in context { @declares(choice.0, choice.1) })
+    and every dimension in 0..@names.size {
+      any choice in context { @names.position(choice.0) == dimension }
+    }
+}
+
+// The context is this point, written with names.
+internal spec fn Dimensions.spells(self, context: [(Text, Text)], point: [Size]) -> Bool {
+  @accepts_context(context)
+    and @has_point(point)
+    and every choice in context { @is_chosen(point, choice.0, choice.1) }
+}
+
 // Declares each dimension with all of its values.
 pub fn Dimensions.new(declared: [Subset]) -> Dimensions fails DimensionError {
+  claim succeeds
+    == (declared.all_distinct(each => each.0) and every each in declared { not each.1.is_empty() })
+  claim if succeeds { result.is_declared_by(declared) }
+
   var names = Set<Text>(), values = List<Set<Text>>()
-  for (name, listed) in declared {
+  for at, (name, listed) in declared {
+    invariant names.size == at and values.size == at
+    invariant every done in 0..at {
+      names.position(declared[done].0) == done and not declared[done].1.is_empty()
+    }
+
+    invariant every other: Text {
+      if names.has(other) {
+        any done in 0..at { declared[done].0 == other }
+      }
+    }
+
+    invariant every done in 0..at {
+      every value: Text { values[done].has(value) == declared[done].1.has(value) }
+    }
+
     if not names.add(name) { fail :repeated_dimension(name) }
 
     // There would be no contexts at all, so every audit would be clean and every lookup would fail.
@@ -57,9 +136,31 @@ pub fn Dimensions.new(declared: [Subset]) -> Dimensions fails DimensionError {
 
 // Returns the points that meet all the conditions. A dimension with no condition allows any value.
 internal fn Dimensions.region_of(self, conditions: [Subset]) -> Region fails NameError {
+  claim succeeds == @accepts_conditions(conditions)
+  claim if succeeds {
+    every point: Point { result.has_point(point) == @matches(conditions, point) }
+  }
+
   var allowed = @values.map(values => BitSet.new().complement(values.size))
   var is_given = List.filled(@names.size, false)
-  for (name, values) in conditions {
+  for at, (name, values) in conditions {
+    invariant allowed.size == @names.size and is_given.size == @names.size
+    invariant @accepts_conditions(conditions[..at])
+    invariant every dimension in 0..@names.size {
+      is_given[dimension] == any done in 0..at { @names.position(conditions[done].0) == dimension }
+    }
+
+    invariant every dimension in 0..@names.size {
+      every number: Size {
+        allowed[dimension].has(number)
+          == (number < @values[dimension].size and every done in 0..at {
+            if @names.position(conditions[done].0) == dimension {
+              any value in conditions[done].1 { @values[dimension].position(value) == number }
+            }
+          })
+      }
+    }
+
     dimension = @dimension_number(name)
 
     // Two conditions on one dimension could be meant as "both" or as "either".
@@ -72,8 +173,18 @@ internal fn Dimensions.region_of(self, conditions: [Subset]) -> Region fails Nam
 }
 
 internal fn Dimensions.point_of(self, context: Context) -> Point fails NameError {
+  claim succeeds == @accepts_context(context)
+  claim if succeeds { @spells(context, result) }
+
   var point = List.filled(@names.size, Size(0)), is_given = List.filled(@names.size, false)
-  for (name, value) in context {
+  for at, (name, value) in context {
+    invariant point.size == @names.size and is_given.size == @names.size
+    invariant context[..at].all_distinct(choice => choice.0)
+    invariant every done in 0..at { @is_chosen(point, context[done].0, context[done].1) }
+    invariant every dimension in 0..@names.size {
+      is_given[dimension] == any done in 0..at { @names.position(context[done].0) == dimension }
+    }
+
     dimension = @dimension_number(name)
     if is_given[dimension] { fail :repeated_dimension(name) }
     is_given[dimension] = true
@@ -86,6 +197,8 @@ internal fn Dimensions.point_of(self, context: Context) -> Point fails NameError
 
 // Returns the point's context, with the dimensions in the order that they were declared.
 internal fn Dimensions.context_of(self, point: Point) -> Context {
+  claim if @has_point(point) { @spells(result, point) }
+
   List.filled_by(@names.size, dimension => {
     (@names.key_at(dimension), @values[dimension].key_at(point[dimension]))
   })
@@ -100,6 +213,14 @@ fn Dimensions.value_number(self, dimension: Size, value: Str) -> Size fails Name
 }
 
 fn Dimensions.value_numbers(self, dimension: Size, values: [Text]) -> BitSet fails NameError {
+  require dimension < @values.size
+  claim succeeds == every value in values { @values[dimension].has(value) }
+  claim if succeeds {
+    every number: Size {
+      result.has(number) == any value in values { @values[dimension].position(value) == number }
+    }
+  }
+
   var numbers = BitSet.new()
   for value in values { numbers.add(@value_number(dimension, value)) }
   numbers
