@@ -175,6 +175,11 @@ internal fn Dimensions.region_of(self, conditions: [Subset]) -> Region fails Nam
 internal fn Dimensions.point_of(self, context: Context) -> Point fails NameError {
   claim succeeds == @accepts_context(context)
   claim if succeeds { @spells(context, result) }
+  claim if succeeds {
+    every other: Point {
+      if @spells(context, other) { other == result }
+    }
+  }
 
   var point = List.filled(@names.size, Size(0)), is_given = List.filled(@names.size, false)
   for at, (name, value) in context {

@@ -40,6 +40,9 @@ pub fn most_specific(regions: [Region], point: Point) -> List<Size> {
   }
 
   claim is_ascending(result)
+  claim if any region in regions { region.has_point(point) } { not result.is_empty() } by {
+    some_rule_wins(regions, point)
+  }
 
   var matching = List<Size>()
   for rule, region in regions {
@@ -95,4 +98,26 @@ pub fn tied_point(regions: [Region], narrower: [BitSet], a: Size, b: Size) -> Po
   var overriding = copy narrower[a]
   overriding.add_all(narrower[b])
   search.uncovered_point(regions[a].intersection(regions[b]), regions, overriding.list())
+}
+
+// If any rule matches, one of those that match has none narrower, as strict subsets have no cycles.
+proof fn some_rule_wins(regions: [Region], point: [Size]) {
+  decreases regions.size
+  claim if any region in regions { region.has_point(point) } {
+    any rule in 0..regions.size { wins_at(regions, rule, point) }
+  }
+
+  if regions.is_empty() { return }
+  last = regions.size - 1
+  some_rule_wins(regions[..last], point)
+  prove every rule in 0..last {
+    if wins_at(regions[..last], rule, point) {
+      wins_at(regions, rule, point) or wins_at(regions, last, point)
+    }
+  }
+
+  prove if regions[last].has_point(point)
+      and not any region in regions[..last] { region.has_point(point) } {
+    wins_at(regions, last, point)
+  }
 }

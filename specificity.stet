@@ -6,7 +6,7 @@ pub module
 
 import ./dimensions as naming
 import ./ranking
-import ./region { Region }
+import ./region { Point, Region }
 
 // Your dimensions, each with its values. Any number of settings can use the same ones.
 pub type Dimensions = naming.Dimensions
@@ -68,6 +68,87 @@ pub type Setting<Value: Owned + Copy> {
   regions: List<Region>,
   are_equal: fn(Value, Value) -> Bool,
 }
+  claim @regions.size == @rules.size
+  claim every rule in 0..@rules.size {
+    every point: Point {
+      @regions[rule].has_point(point) == @dimensions.matches(@rules[rule].when, point)
+    }
+  }
+  claim every later in 0..@rules.size {
+    every earlier in 0..later { @rules[earlier].name < @rules[later].name }
+  }
+
+// Rules a and b are both among the most specific matches at the point, and they disagree.
+spec fn Setting.clash_at(self, a: Int, b: Int, point: [Size]) -> Bool {
+  0 <= a < b < @rules.size
+    and ranking.wins_at(@regions, a, point)
+    and ranking.wins_at(@regions, b, point)
+    and not (@are_equal(@rules[a].value, @rules[b].value)
+      and @are_equal(@rules[b].value, @rules[a].value))
+}
+
+spec fn Setting.is_ambiguous_at(self, point: [Size]) -> Bool {
+  any a in 0..@rules.size {
+    any b in 0..@rules.size { @clash_at(a, b, point) }
+  }
+}
+
+spec fn Setting.is_from(self, candidate: Candidate<Value>, rule: Int) -> Bool {
+  0 <= rule < @rules.size
+    and candidate.rule == @rules[rule].name
+    and identical(candidate.value, @rules[rule].value)
+}
+
+// What a lookup has to say at the point.
+spec fn Setting.is_answer_at(self, answer: Answer<Value>, point: [Size]) -> Bool {
+  match answer {
+    :no_match => every rule in @rules { not @dimensions.matches(rule.when, point) }
+    :found(value, names) => not @is_ambiguous_at(point)
+      and (any rule in 0..@rules.size {
+        ranking.wins_at(@regions, rule, point) and identical(value, @rules[rule].value)
+      })
+      and (every name in names {
+        any rule in 0..@rules.size {
+          ranking.wins_at(@regions, rule, point) and name == @rules[rule].name
+        }
+      })
+      and every rule in 0..@rules.size {
+        if ranking.wins_at(@regions, rule, point) { names.has(@rules[rule].name) }
+      }
+    :ambiguous(candidates) => @is_ambiguous_at(point)
+      and (every candidate in candidates {
+        any rule in 0..@rules.size {
+          ranking.wins_at(@regions, rule, point) and @is_from(candidate, rule)
+        }
+      })
+      and every rule in 0..@rules.size {
+        if ranking.wins_at(@regions, rule, point) {
+          any candidate in candidates { @is_from(candidate, rule) }
+        }
+      }
+  }
+}
+
+// The conflict's two rules clash in the context that it gives.
+spec fn Setting.is_shown_by_its_context(self, conflict: Conflict<Value>) -> Bool {
+  any a in 0..@rules.size {
+    any b in 0..@rules.size {
+      @is_from(conflict.first, a) and @is_from(conflict.second, b) and any point: Point {
+        @dimensions.spells(conflict.context, point) and @clash_at(a, b, point)
+      }
+    }
+  }
+}
+
+spec fn Setting.is_reported_if_it_clashes(
+  self,
+  conflicts: [Conflict<Value>],
+  a: Int,
+  b: Int,
+) -> Bool {
+  (every point: Point { not @clash_at(a, b, point) })
+    or any conflict in conflicts { @is_from(conflict.first, a) and @is_from(conflict.second, b) }
+}
 
 // The equality function to pass to `Setting.new` if `==` suits your values.
 pub fn equal<Value: Equal>(a: Value, b: Value) -> Bool { a == b }
@@ -78,6 +159,15 @@ pub fn Setting.new(
   take rules: List<Rule<Value>>,
   take are_equal: fn(Value, Value) -> Bool,
 ) -> Setting<Value> fails RuleError {
+  claim succeeds
+    == ((old rules).all_distinct(rule => rule.name)
+      and every rule in old rules { (old dimensions).accepts_conditions(rule.when) })
+  claim if succeeds {
+    is_permutation(result.rules, old rules)
+      and identical(result.dimensions, old dimensions)
+      and identical(result.are_equal, old are_equal)
+  }
+
   // Sorting comes before the checks, so that a shuffle can't change which mistake is reported.
   var sorted = take rules
   sorted.sort_by(rule => rule.name[..])
@@ -97,7 +187,24 @@ pub fn Setting.new(
 // Finds the setting's value in a context. If several most specific rules match and they all agree,
 // the value is the first one's.
 pub fn Setting.lookup(self, context: Context) -> Answer<Value> fails NameError {
-  winners = ranking.most_specific(@regions, @dimensions.point_of(context))
+  claim succeeds == @dimensions.accepts_context(context)
+  claim if succeeds {
+    every point: Point {
+      if @dimensions.spells(context, point) { @is_answer_at(result, point) }
+    }
+  }
+
+  @answer_at(@dimensions.point_of(context))
+}
+
+fn Setting.answer_at(self, point: Point) -> Answer<Value> {
+  claim @is_answer_at(result, point)
+
+  winners = ranking.most_specific(@regions, point)
+  prove @is_ambiguous_at(point) == any a in winners {
+    any b in winners { @clash_at(a, b, point) }
+  }
+
   if winners.is_empty() { return :no_match }
 
   // Every pair is compared, since an equality with a tolerance isn't transitive.
@@ -111,10 +218,27 @@ pub fn Setting.lookup(self, context: Context) -> Answer<Value> fails NameError {
 // Returns each pair of rules that makes some lookup ambiguous, once and in order of their names. It
 // can take time that's exponential in the number of dimensions.
 pub fn Setting.audit(self) -> List<Conflict<Value>> {
+  claim every conflict in result { @is_shown_by_its_context(conflict) }
+  claim every a in 0..@rules.size {
+    every b in 0..@rules.size { @is_reported_if_it_clashes(result, a, b) }
+  }
+
   narrower = ranking.narrower_rules(@regions)
   var conflicts = List<Conflict<Value>>()
   for a in 0..@rules.size {
+    invariant every conflict in conflicts { @is_shown_by_its_context(conflict) }
+    invariant every done in 0..a {
+      every b in 0..@rules.size { @is_reported_if_it_clashes(conflicts, done, b) }
+    }
+
     for b in a + 1..@rules.size {
+      invariant every conflict in conflicts { @is_shown_by_its_context(conflict) }
+      invariant every done in 0..a {
+        every other in 0..@rules.size { @is_reported_if_it_clashes(conflicts, done, other) }
+      }
+
+      invariant every other in 0..b { @is_reported_if_it_clashes(conflicts, a, other) }
+
       if not (@regions[a].overlaps(@regions[b]) and @disagree(a, b)) { continue }
       point = ranking.tied_point(@regions, narrower, a, b) else continue
       context = @dimensions.context_of(point)
