@@ -70,6 +70,9 @@ pub type Setting<Value: Owned + Copy> {
 }
   claim @regions.size == @rules.size
   claim every rule in 0..@rules.size {
+    @dimensions.region_of(@rules[rule].when) returns region and identical(@regions[rule], region)
+  }
+  claim every rule in 0..@rules.size {
     every point: Point {
       @regions[rule].has_point(point) == @dimensions.matches(@rules[rule].when, point)
     }
@@ -257,4 +260,12 @@ fn Setting.disagree(self, a: Size, b: Size) -> Bool {
 
 fn Setting.candidate(self, rule: Size) -> Candidate<Value> {
   Candidate { rule: @rules[rule].name, value: @rules[rule].value }
+}
+
+internal proof fn same_rules_make_same_setting(a: Setting<Int>, b: Setting<Int>) {
+  require is_permutation(a.rules, b.rules)
+  require identical(a.dimensions, b.dimensions) and identical(a.are_equal, b.are_equal)
+  claim identical(a, b)
+
+  permutation_sorted(a.rules, b.rules, (x, y) => x.name < y.name)
 }
