@@ -50,6 +50,8 @@ internal spec fn Dimensions.is_declared_by(self, declared: [Subset]) -> Bool {
   }
 }
 
+internal spec fn Dimensions.count(self) -> Int { @names.size }
+
 // The point has a declared value for each dimension.
 internal spec fn Dimensions.has_point(self, point: [Size]) -> Bool {
   point.size == @values.size
@@ -137,6 +139,7 @@ pub fn Dimensions.new(declared: [Subset]) -> Dimensions fails DimensionError {
 // Returns the points that meet all the conditions. A dimension with no condition allows any value.
 internal fn Dimensions.region_of(self, conditions: [Subset]) -> Region fails NameError {
   claim succeeds == @accepts_conditions(conditions)
+  claim if succeeds { result.allowed.size == @count() }
   claim if succeeds {
     every point: Point { result.has_point(point) == @matches(conditions, point) }
   }
@@ -202,7 +205,8 @@ internal fn Dimensions.point_of(self, context: Context) -> Point fails NameError
 
 // Returns the point's context, with the dimensions in the order that they were declared.
 internal fn Dimensions.context_of(self, point: Point) -> Context {
-  claim if @has_point(point) { @spells(result, point) }
+  proved require @has_point(point)
+  claim @spells(result, point)
 
   List.filled_by(@names.size, dimension => {
     (@names.key_at(dimension), @values[dimension].key_at(point[dimension]))
@@ -214,6 +218,8 @@ fn Dimensions.dimension_number(self, name: Str) -> Size fails NameError {
 }
 
 fn Dimensions.value_number(self, dimension: Size, value: Str) -> Size fails NameError {
+  require dimension < @values.size
+
   @values[dimension].position(value) else fail :unknown_value(@names.key_at(dimension), value)
 }
 

@@ -2,7 +2,7 @@
 // value plays no part here.
 
 import bitset { BitSet }
-import ./region { Point, Region }
+import ./region { Point, Region, have_dimensions }
 import ./search
 
 // The rule matches the point, and no rule that matches it has a strict subset of the rule's points.
@@ -25,15 +25,19 @@ pub spec fn lists_narrower(regions: [Region], narrower: [BitSet]) -> Bool {
 }
 
 spec fn has_narrower(regions: [Region], region: Region, narrower: BitSet) -> Bool {
-  every other in 0..regions.size {
-    if region.is_inhabited() and regions[other].is_inhabited() {
-      narrower.has(other) == regions[other].is_strict_subset_of(region)
+  (every listed: Size {
+    if narrower.has(listed) { listed < regions.size }
+  })
+    and every other in 0..regions.size {
+      if region.is_inhabited() and regions[other].is_inhabited() {
+        narrower.has(other) == regions[other].is_strict_subset_of(region)
+      }
     }
-  }
 }
 
 // Returns the rules that match the point and have no narrower rule that matches it, in order.
 pub fn most_specific(regions: [Region], point: Point) -> List<Size> {
+  proved require have_dimensions(regions, point.size)
   claim every rule in result { wins_at(regions, rule, point) }
   claim every rule in 0..regions.size {
     if wins_at(regions, rule, point) { result.has(rule) }
@@ -61,18 +65,19 @@ pub fn most_specific(regions: [Region], point: Point) -> List<Size> {
 
 // Returns, for each rule, the rules that are narrower. An audit works this out once for all pairs.
 pub fn narrower_rules(regions: [Region]) -> List<BitSet> {
+  proved require every region in regions { have_dimensions(regions, region.allowed.size) }
   claim lists_narrower(regions, result)
 
   regions.map(region => rules_narrower_than(regions, region))
 }
 
 fn rules_narrower_than(regions: [Region], region: Region) -> BitSet {
+  proved require have_dimensions(regions, region.allowed.size)
   claim has_narrower(regions, region, result)
 
   var narrower = BitSet.new()
   for rule, other in regions {
     invariant has_narrower(regions[..rule], region, narrower)
-    invariant every later in rule..regions.size { not narrower.has(later) }
 
     if other.is_narrower_than(region) { narrower.add(rule) }
   }
@@ -83,6 +88,9 @@ fn rules_narrower_than(regions: [Region], region: Region) -> BitSet {
 // Returns a point where rules a and b are both among the most specific, if there is one. That's a
 // point in both their regions, and in none that's narrower than either.
 pub fn tied_point(regions: [Region], narrower: [BitSet], a: Size, b: Size) -> Point? {
+  proved require a < regions.size
+    and b < regions.size
+    and have_dimensions(regions, regions[a].allowed.size)
   proved require lists_narrower(regions, narrower)
   claim if result is some(point) {
     wins_at(regions, a, point) and wins_at(regions, b, point)

@@ -28,6 +28,10 @@ pub spec fn Region.is_inhabited(self) -> Bool {
   any point: Point { @has_point(point) }
 }
 
+pub spec fn have_dimensions(regions: [Region], count: Int) -> Bool {
+  every region in regions { region.allowed.size == count }
+}
+
 pub fn Region.contains(self, point: Point) -> Bool {
   require point.size == @allowed.size
   claim result == @has_point(point)

@@ -4,7 +4,7 @@
 // first cuts away what it can with no guess, and only then splits the region in two. It works on
 // whole sets of values, so it never lists the points.
 
-import ./region { Point, Region }
+import ./region { Point, Region, have_dimensions }
 
 // A piece of the region that's still to be searched, and the covers that may reach into it. A cover
 // is a position in a list of regions.
@@ -14,6 +14,10 @@ pub spec fn is_covered(regions: [Region], covers: [Size], point: [Size]) -> Bool
   any cover in covers { cover < regions.size and regions[cover].has_point(point) }
 }
 
+spec fn Piece.fits(self, regions: [Region]) -> Bool {
+  have_dimensions(regions, @region.allowed.size) and every cover in @covers { cover < regions.size }
+}
+
 // The piece has this point, and none of its covers do.
 spec fn Piece.is_open_at(self, regions: [Region], point: [Size]) -> Bool {
   @region.has_point(point) and not is_covered(regions, @covers, point)
@@ -21,6 +25,8 @@ spec fn Piece.is_open_at(self, regions: [Region], point: [Size]) -> Bool {
 
 // Returns a point of `region` that's outside `regions[cover]` for every cover, if there is one.
 pub fn uncovered_point(take region: Region, regions: [Region], take covers: List<Size>) -> Point? {
+  proved require have_dimensions(regions, region.allowed.size)
+  proved require every cover in covers { cover < regions.size }
   claim if result is some(point) {
     (old region).has_point(point) and not is_covered(regions, old covers, point)
   } else {
@@ -34,6 +40,7 @@ pub fn uncovered_point(take region: Region, regions: [Region], take covers: List
   // A stack takes the place of recursion, since there can be a split for each of many covers.
   var pending: List<Piece> = [Piece { region, covers }]
   while pending.pop() is some(next) {
+    invariant every waiting in pending { waiting.fits(regions) }
     invariant every point: Point {
       whole.is_open_at(regions, point)
         == any waiting in pending { waiting.is_open_at(regions, point) }
@@ -56,6 +63,8 @@ pub fn uncovered_point(take region: Region, regions: [Region], take covers: List
 // then still a region. It drops the covers that miss the piece, and returns none if one covers it
 // all.
 fn simplified(take piece: Piece, regions: [Region]) -> Piece? {
+  proved require piece.fits(regions)
+  claim if result is some(rest) { rest.fits(regions) }
   claim every point: Point {
     (old piece).is_open_at(regions, point)
       == (result is some(rest) and rest.is_open_at(regions, point))
@@ -64,6 +73,8 @@ fn simplified(take piece: Piece, regions: [Region]) -> Piece? {
   spec whole = piece
   var region = take piece.region, covers = take piece.covers
   loop {
+    decreases covers.size
+    invariant every cover in covers { cover < regions.size }
     invariant every point: Point {
       whole.is_open_at(regions, point)
         == (region.has_point(point) and not is_covered(regions, covers, point))
@@ -71,6 +82,8 @@ fn simplified(take piece: Piece, regions: [Region]) -> Piece? {
 
     var remaining = List<Size>(), has_shrunk = false
     for at, cover in covers {
+      invariant remaining.size + Int(has_shrunk) <= at
+      invariant every kept in remaining { kept < regions.size }
       invariant every point: Point {
         whole.is_open_at(regions, point)
           == (region.has_point(point)
@@ -108,6 +121,7 @@ fn simplified(take piece: Piece, regions: [Region]) -> Piece? {
 
 // Returns the first dimension from `start` on in which the region has a value that the cover lacks.
 fn way_out(region: Region, cover: Region, start: Size) -> Size? {
+  require cover.allowed.size == region.allowed.size
   claim if result is some(found) { start <= found < region.allowed.size }
   claim every dimension in start..(result else region.allowed.size) {
     every value: Size {
@@ -124,6 +138,8 @@ fn way_out(region: Region, cover: Region, start: Size) -> Size? {
 
 // Splits a piece along one dimension, into the values that a cover allows there and the others.
 fn split(piece: Piece, regions: [Region]) -> (Piece, Piece) {
+  proved require piece.fits(regions)
+  claim result.0.fits(regions) and result.1.fits(regions)
   claim every point: Point {
     piece.is_open_at(regions, point)
       == (result.0.is_open_at(regions, point) or result.1.is_open_at(regions, point))
@@ -139,6 +155,9 @@ fn split(piece: Piece, regions: [Region]) -> (Piece, Piece) {
 // Picks the cover with the fewest ways out, and of those the dimension that settles the most covers
 // for each value that it has left. Any way out of any cover would give the right answer.
 fn choose_split(piece: Piece, regions: [Region]) -> (Size, Size) {
+  proved require piece.fits(regions)
+  claim result.0 < regions.size and result.1 < piece.region.allowed.size
+
   allowed = piece.region.allowed
   var demand = List.filled(allowed.size, 0), tightest = Size(0), fewest = List<Size>()
   for cover in piece.covers {

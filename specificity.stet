@@ -4,9 +4,11 @@
 
 pub module
 
+must only panic explicitly
+
 import ./dimensions as naming
 import ./ranking
-import ./region { Point, Region }
+import ./region { Point, Region, have_dimensions }
 
 // Your dimensions, each with its values. Any number of settings can use the same ones.
 pub type Dimensions = naming.Dimensions
@@ -68,7 +70,7 @@ pub type Setting<Value: Owned + Copy> {
   regions: List<Region>,
   are_equal: fn(Value, Value) -> Bool,
 }
-  claim @regions.size == @rules.size
+  claim @regions.size == @rules.size and have_dimensions(@regions, @dimensions.count())
   claim every rule in 0..@rules.size {
     @dimensions.region_of(@rules[rule].when) returns region and identical(@regions[rule], region)
   }
@@ -201,6 +203,7 @@ pub fn Setting.lookup(self, context: Context) -> Answer<Value> fails NameError {
 }
 
 fn Setting.answer_at(self, point: Point) -> Answer<Value> {
+  proved require @dimensions.has_point(point)
   claim @is_answer_at(result, point)
 
   winners = ranking.most_specific(@regions, point)
@@ -254,11 +257,15 @@ pub fn Setting.audit(self) -> List<Conflict<Value>> {
 
 // It asks both ways round, so that a lopsided function can't make the rules' names matter.
 fn Setting.disagree(self, a: Size, b: Size) -> Bool {
+  require a < @rules.size and b < @rules.size
+
   not (@are_equal(@rules[a].value, @rules[b].value)
     and @are_equal(@rules[b].value, @rules[a].value))
 }
 
 fn Setting.candidate(self, rule: Size) -> Candidate<Value> {
+  require rule < @rules.size
+
   Candidate { rule: @rules[rule].name, value: @rules[rule].value }
 }
 
