@@ -122,10 +122,6 @@ pub fn Dimensions.new(declared: [Subset]) -> Dimensions fails DimensionError {
       }
     }
 
-    invariant every done in 0..at {
-      every value: Text { values[done].has(value) == declared[done].1.has(value) }
-    }
-
     if not names.add(name) { fail :repeated_dimension(name) }
 
     // There would be no contexts at all, so every audit would be clean and every lookup would fail.
@@ -148,7 +144,6 @@ internal fn Dimensions.region_of(self, conditions: [Subset]) -> Region fails Nam
   var is_given = List.filled(@names.size, false)
   for at, (name, values) in conditions {
     invariant allowed.size == @names.size and is_given.size == @names.size
-    invariant @accepts_conditions(conditions[..at])
     invariant every dimension in 0..@names.size {
       is_given[dimension] == any done in 0..at { @names.position(conditions[done].0) == dimension }
     }
@@ -186,9 +181,6 @@ internal fn Dimensions.point_of(self, context: Context) -> Point fails NameError
 
   var point = List.filled(@names.size, Size(0)), is_given = List.filled(@names.size, false)
   for at, (name, value) in context {
-    invariant point.size == @names.size and is_given.size == @names.size
-    invariant context[..at].all_distinct(choice => choice.0)
-    invariant every done in 0..at { @is_chosen(point, context[done].0, context[done].1) }
     invariant every dimension in 0..@names.size {
       is_given[dimension] == any done in 0..at { @names.position(context[done].0) == dimension }
     }

@@ -77,8 +77,6 @@ fn rules_narrower_than(regions: [Region], region: Region) -> BitSet {
 
   var narrower = BitSet.new()
   for rule, other in regions {
-    invariant has_narrower(regions[..rule], region, narrower)
-
     if other.is_narrower_than(region) { narrower.add(rule) }
   }
 
@@ -122,10 +120,5 @@ proof fn some_rule_wins(regions: [Region], point: [Size]) {
     if wins_at(regions[..last], rule, point) {
       wins_at(regions, rule, point) or wins_at(regions, last, point)
     }
-  }
-
-  prove if regions[last].has_point(point)
-      and not any region in regions[..last] { region.has_point(point) } {
-    wins_at(regions, last, point)
   }
 }

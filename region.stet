@@ -99,7 +99,6 @@ fn Region.is_within(self, other: Region) -> Bool {
       }
     } by {
       prove @has_point(point.with_item_at(dimension, value))
-      prove other.has_point(point.with_item_at(dimension, value))
     }
   }
 

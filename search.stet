@@ -40,7 +40,6 @@ pub fn uncovered_point(take region: Region, regions: [Region], take covers: List
   // A stack takes the place of recursion, since there can be a split for each of many covers.
   var pending: List<Piece> = [Piece { region, covers }]
   while pending.pop() is some(next) {
-    invariant every waiting in pending { waiting.fits(regions) }
     invariant every point: Point {
       whole.is_open_at(regions, point)
         == any waiting in pending { waiting.is_open_at(regions, point) }
@@ -74,16 +73,9 @@ fn simplified(take piece: Piece, regions: [Region]) -> Piece? {
   var region = take piece.region, covers = take piece.covers
   loop {
     decreases covers.size
-    invariant every cover in covers { cover < regions.size }
-    invariant every point: Point {
-      whole.is_open_at(regions, point)
-        == (region.has_point(point) and not is_covered(regions, covers, point))
-    }
 
     var remaining = List<Size>(), has_shrunk = false
     for at, cover in covers {
-      invariant remaining.size + Int(has_shrunk) <= at
-      invariant every kept in remaining { kept < regions.size }
       invariant every point: Point {
         whole.is_open_at(regions, point)
           == (region.has_point(point)
@@ -94,20 +86,7 @@ fn simplified(take piece: Piece, regions: [Region]) -> Piece? {
       if not region.overlaps(regions[cover]) { continue }
       dimension = try way_out(region, regions[cover], 0)
       if way_out(region, regions[cover], dimension + 1) is none {
-        spec uncut = region
-        prove every point: Point {
-          if uncut.has_point(point) {
-            regions[cover].has_point(point)
-              == regions[cover].allowed[dimension].has(point[dimension])
-          }
-        }
-
         region.allowed[dimension].remove_all(regions[cover].allowed[dimension])
-        prove every point: Point {
-          region.has_point(point)
-            == (uncut.has_point(point) and not regions[cover].has_point(point))
-        }
-
         has_shrunk = true
       } else {
         remaining.push(cover)

@@ -207,10 +207,6 @@ fn Setting.answer_at(self, point: Point) -> Answer<Value> {
   claim @is_answer_at(result, point)
 
   winners = ranking.most_specific(@regions, point)
-  prove @is_ambiguous_at(point) == any a in winners {
-    any b in winners { @clash_at(a, b, point) }
-  }
-
   if winners.is_empty() { return :no_match }
 
   // Every pair is compared, since an equality with a tolerance isn't transitive.
@@ -232,11 +228,6 @@ pub fn Setting.audit(self) -> List<Conflict<Value>> {
   narrower = ranking.narrower_rules(@regions)
   var conflicts = List<Conflict<Value>>()
   for a in 0..@rules.size {
-    invariant every conflict in conflicts { @is_shown_by_its_context(conflict) }
-    invariant every done in 0..a {
-      every b in 0..@rules.size { @is_reported_if_it_clashes(conflicts, done, b) }
-    }
-
     for b in a + 1..@rules.size {
       invariant every conflict in conflicts { @is_shown_by_its_context(conflict) }
       invariant every done in 0..a {
