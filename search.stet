@@ -37,7 +37,6 @@ pub fn uncovered_point(take region: Region, regions: [Region], take covers: List
 
   spec whole = Piece { region, covers }
 
-  // A stack takes the place of recursion, since there can be a split for each of many covers.
   var pending: List<Piece> = [Piece { region, covers }]
   while pending.pop() is some(next) {
     invariant every point: Point {
@@ -49,9 +48,11 @@ pub fn uncovered_point(take region: Region, regions: [Region], take covers: List
     if piece.covers.is_empty() {
       if piece.region.first_point() is some(point) { return point }
     } else {
-      (inside, outside) = split(piece, regions)
-      pending.push(inside)
-      pending.push(outside)
+      // The smaller half is searched first, so that the stack only grows when a dimension is
+      // halved.
+      (larger, smaller) = split(piece, regions)
+      pending.push(larger)
+      pending.push(smaller)
     }
   }
 
@@ -115,7 +116,8 @@ fn way_out(region: Region, cover: Region, start: Size) -> Size? {
   none
 }
 
-// Splits a piece along one dimension, into the values that a cover allows there and the others.
+// Splits a piece along one dimension, into the values that a cover allows there and the others. It
+// returns the larger half first.
 fn split(piece: Piece, regions: [Region]) -> (Piece, Piece) {
   proved require piece.fits(regions)
   claim result.0.fits(regions) and result.1.fits(regions)
@@ -128,7 +130,9 @@ fn split(piece: Piece, regions: [Region]) -> (Piece, Piece) {
   var inside = copy piece, outside = copy piece
   inside.region.allowed[dimension].retain_all(regions[cover].allowed[dimension])
   outside.region.allowed[dimension].remove_all(regions[cover].allowed[dimension])
-  (inside, outside)
+  is_inside_smaller =
+    inside.region.allowed[dimension].count() < outside.region.allowed[dimension].count()
+  if is_inside_smaller { (outside, inside) } else { (inside, outside) }
 }
 
 // Picks the cover with the fewest ways out, and of those the dimension that settles the most covers

@@ -39,6 +39,18 @@ fn grid(side: Size) -> Workload {
   Workload { title: "a grid of side {side}", dimensions, rules, conflicts: side }
 }
 
+// Two defaults disagree, except where the sender is the receiver. The search has to split here on a
+// dimension that has many values.
+fn diagonal(side: Size) -> Workload {
+  var rules: List<Rule<Int>> = [Rule { name: "a", value: 1 }, Rule { name: "b", value: 2 }]
+  for x in numbered(side) {
+    rules.push(Rule { name: x, when: [("sender", [x]), ("receiver", [x])], value: 3 })
+  }
+
+  dimensions: List<Subset> = [("sender", numbered(side)), ("receiver", numbered(side))]
+  Workload { title: "a diagonal of {side}", dimensions, rules, conflicts: 1 }
+}
+
 // Each rule is inside the one before, so many of them match at once.
 fn nested(count: Size) -> Workload {
   levels = numbered(count)
@@ -91,6 +103,7 @@ fn measure(workload: Workload) {
 fn main() {
   measure(tenants(5000))
   measure(grid(100))
+  measure(diagonal(10_000))
   measure(nested(1000))
   measure(pigeons(9))
 }
