@@ -83,78 +83,6 @@ pub type Setting<Value: Owned + Copy> {
     every earlier in 0..later { @rules[earlier].name < @rules[later].name }
   }
 
-// Rules a and b are both among the most specific matches at the point, and they disagree.
-spec fn Setting.clash_at(self, a: Int, b: Int, point: [Size]) -> Bool {
-  0 <= a < b < @rules.size
-    and ranking.wins_at(@regions, a, point)
-    and ranking.wins_at(@regions, b, point)
-    and not (@are_equal(@rules[a].value, @rules[b].value)
-      and @are_equal(@rules[b].value, @rules[a].value))
-}
-
-spec fn Setting.is_ambiguous_at(self, point: [Size]) -> Bool {
-  any a in 0..@rules.size {
-    any b in 0..@rules.size { @clash_at(a, b, point) }
-  }
-}
-
-spec fn Setting.is_from(self, candidate: Candidate<Value>, rule: Int) -> Bool {
-  0 <= rule < @rules.size
-    and candidate.rule == @rules[rule].name
-    and identical(candidate.value, @rules[rule].value)
-}
-
-// What a lookup has to say at the point.
-spec fn Setting.is_answer_at(self, answer: Answer<Value>, point: [Size]) -> Bool {
-  match answer {
-    :no_match => every rule in @rules { not @dimensions.matches(rule.when, point) }
-    :found(value, names) => not @is_ambiguous_at(point)
-      and (any rule in 0..@rules.size {
-        ranking.wins_at(@regions, rule, point) and identical(value, @rules[rule].value)
-      })
-      and (every name in names {
-        any rule in 0..@rules.size {
-          ranking.wins_at(@regions, rule, point) and name == @rules[rule].name
-        }
-      })
-      and every rule in 0..@rules.size {
-        if ranking.wins_at(@regions, rule, point) { names.has(@rules[rule].name) }
-      }
-    :ambiguous(candidates) => @is_ambiguous_at(point)
-      and (every candidate in candidates {
-        any rule in 0..@rules.size {
-          ranking.wins_at(@regions, rule, point) and @is_from(candidate, rule)
-        }
-      })
-      and every rule in 0..@rules.size {
-        if ranking.wins_at(@regions, rule, point) {
-          any candidate in candidates { @is_from(candidate, rule) }
-        }
-      }
-  }
-}
-
-// The conflict's two rules clash in the context that it gives.
-spec fn Setting.is_shown_by_its_context(self, conflict: Conflict<Value>) -> Bool {
-  any a in 0..@rules.size {
-    any b in 0..@rules.size {
-      @is_from(conflict.first, a) and @is_from(conflict.second, b) and any point: Point {
-        @dimensions.spells(conflict.context, point) and @clash_at(a, b, point)
-      }
-    }
-  }
-}
-
-spec fn Setting.is_reported_if_it_clashes(
-  self,
-  conflicts: [Conflict<Value>],
-  a: Int,
-  b: Int,
-) -> Bool {
-  (every point: Point { not @clash_at(a, b, point) })
-    or any conflict in conflicts { @is_from(conflict.first, a) and @is_from(conflict.second, b) }
-}
-
 // The equality function to pass to `Setting.new` if `==` suits your values.
 pub fn equal<Value: Equal>(a: Value, b: Value) -> Bool { a == b }
 
@@ -260,6 +188,81 @@ fn Setting.candidate(self, rule: Size) -> Candidate<Value> {
   Candidate { rule: @rules[rule].name, value: @rules[rule].value }
 }
 
+// The rest of this file defines the terms that the claims above use. None of it runs.
+
+// Rules a and b are both among the most specific matches at the point, and they disagree.
+spec fn Setting.clash_at(self, a: Int, b: Int, point: [Size]) -> Bool {
+  0 <= a < b < @rules.size
+    and ranking.wins_at(@regions, a, point)
+    and ranking.wins_at(@regions, b, point)
+    and not (@are_equal(@rules[a].value, @rules[b].value)
+      and @are_equal(@rules[b].value, @rules[a].value))
+}
+
+spec fn Setting.is_ambiguous_at(self, point: [Size]) -> Bool {
+  any a in 0..@rules.size {
+    any b in 0..@rules.size { @clash_at(a, b, point) }
+  }
+}
+
+spec fn Setting.is_from(self, candidate: Candidate<Value>, rule: Int) -> Bool {
+  0 <= rule < @rules.size
+    and candidate.rule == @rules[rule].name
+    and identical(candidate.value, @rules[rule].value)
+}
+
+// What a lookup has to say at the point.
+spec fn Setting.is_answer_at(self, answer: Answer<Value>, point: [Size]) -> Bool {
+  match answer {
+    :no_match => every rule in @rules { not @dimensions.matches(rule.when, point) }
+    :found(value, names) => not @is_ambiguous_at(point)
+      and (any rule in 0..@rules.size {
+        ranking.wins_at(@regions, rule, point) and identical(value, @rules[rule].value)
+      })
+      and (every name in names {
+        any rule in 0..@rules.size {
+          ranking.wins_at(@regions, rule, point) and name == @rules[rule].name
+        }
+      })
+      and every rule in 0..@rules.size {
+        if ranking.wins_at(@regions, rule, point) { names.has(@rules[rule].name) }
+      }
+    :ambiguous(candidates) => @is_ambiguous_at(point)
+      and (every candidate in candidates {
+        any rule in 0..@rules.size {
+          ranking.wins_at(@regions, rule, point) and @is_from(candidate, rule)
+        }
+      })
+      and every rule in 0..@rules.size {
+        if ranking.wins_at(@regions, rule, point) {
+          any candidate in candidates { @is_from(candidate, rule) }
+        }
+      }
+  }
+}
+
+// The conflict's two rules clash in the context that it gives.
+spec fn Setting.is_shown_by_its_context(self, conflict: Conflict<Value>) -> Bool {
+  any a in 0..@rules.size {
+    any b in 0..@rules.size {
+      @is_from(conflict.first, a) and @is_from(conflict.second, b) and any point: Point {
+        @dimensions.spells(conflict.context, point) and @clash_at(a, b, point)
+      }
+    }
+  }
+}
+
+spec fn Setting.is_reported_if_it_clashes(
+  self,
+  conflicts: [Conflict<Value>],
+  a: Int,
+  b: Int,
+) -> Bool {
+  (every point: Point { not @clash_at(a, b, point) })
+    or any conflict in conflicts { @is_from(conflict.first, a) and @is_from(conflict.second, b) }
+}
+
+// Names are distinct, so the same rules have only one sorted order.
 internal proof fn same_rules_make_same_setting(a: Setting<Int>, b: Setting<Int>) {
   require is_permutation(a.rules, b.rules)
   require identical(a.dimensions, b.dimensions) and identical(a.are_equal, b.are_equal)
