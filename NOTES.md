@@ -14,3 +14,10 @@
 5. The context that comes with a reported pair shows that conflict when I look it up.
 6. If the audit is clean, no lookup is ambiguous.
 7. A misspelled dimension or value is refused, and never quietly matches or fails to match.
+
+## Other rules that a user would notice
+- Names are compared byte for byte, so "EU" and "eu" are different values.
+- A value that's listed twice, in a dimension or in a subset, counts once.
+- A rule is never compared with itself, so a lone match gives its value even if that isn't equal to itself, as NaN isn't.
+- If the rules have several mistakes, a repeated name is reported first, and otherwise the mistake in the rule whose name comes first.
+- A conflict's context lists the dimensions in the order that they were declared.
