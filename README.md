@@ -68,6 +68,6 @@ These hold for any dimensions, rules and equality function, in every call that r
 - If the audit is clean, no lookup is ambiguous.
 - If some rules are accepted, any shuffle of them is too, and builds an identical setting.
 - Dimensions, rules and contexts are refused in just the cases that the table gives.
-- No index goes out of range.
+- No call panics, unless your equality function does.
 
-These are only tested: that an audit finishes, the order of the lists and that they have no repeats, which of several agreeing values is returned, which error is given, and the wording of messages. The tests also compare lookups and audits with a slow model that lists every context. One step of the search checks at run time that it has somewhere to split, and would panic if it hadn't.
+These are only tested: that an audit finishes, the order of the lists and that they have no repeats, which of several agreeing values is returned, which error is given, and the wording of messages. The tests also compare lookups and audits with a slow model that lists every context.

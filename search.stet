@@ -23,6 +23,21 @@ spec fn Piece.is_open_at(self, regions: [Region], point: [Size]) -> Bool {
   @region.has_point(point) and not is_covered(regions, @covers, point)
 }
 
+// In this dimension, the region has a value that the cover lacks.
+spec fn is_way_out(region: Region, cover: Region, dimension: Int) -> Bool {
+  0 <= dimension < region.allowed.size and dimension < cover.allowed.size and any value: Size {
+    region.allowed[dimension].has(value) and not cover.allowed[dimension].has(value)
+  }
+}
+
+// No cover has all of the region.
+spec fn has_way_out_of_each(region: Region, regions: [Region], covers: [Size]) -> Bool {
+  every cover in covers {
+    cover < regions.size
+      and any dimension in 0..region.allowed.size { is_way_out(region, regions[cover], dimension) }
+  }
+}
+
 // Returns a point of `region` that's outside `regions[cover]` for every cover, if there is one.
 pub fn uncovered_point(take region: Region, regions: [Region], take covers: List<Size>) -> Point? {
   proved require have_dimensions(regions, region.allowed.size)
@@ -64,7 +79,10 @@ pub fn uncovered_point(take region: Region, regions: [Region], take covers: List
 // all.
 fn simplified(take piece: Piece, regions: [Region]) -> Piece? {
   proved require piece.fits(regions)
-  claim if result is some(rest) { rest.fits(regions) }
+  claim if result is some(rest) {
+    rest.fits(regions) and has_way_out_of_each(rest.region, regions, rest.covers)
+  }
+
   claim every point: Point {
     (old piece).is_open_at(regions, point)
       == (result is some(rest) and rest.is_open_at(regions, point))
@@ -84,6 +102,8 @@ fn simplified(take piece: Piece, regions: [Region]) -> Piece? {
             and not is_covered(regions, covers[at..], point))
       }
 
+      invariant has_shrunk or has_way_out_of_each(region, regions, remaining)
+
       if not region.overlaps(regions[cover]) { continue }
       dimension = try way_out(region, regions[cover], 0)
       if way_out(region, regions[cover], dimension + 1) is none {
@@ -102,7 +122,7 @@ fn simplified(take piece: Piece, regions: [Region]) -> Piece? {
 // Returns the first dimension from `start` on in which the region has a value that the cover lacks.
 fn way_out(region: Region, cover: Region, start: Size) -> Size? {
   require cover.allowed.size == region.allowed.size
-  claim if result is some(found) { start <= found < region.allowed.size }
+  claim if result is some(found) { start <= found and is_way_out(region, cover, found) }
   claim every dimension in start..(result else region.allowed.size) {
     every value: Size {
       if region.allowed[dimension].has(value) { cover.allowed[dimension].has(value) }
@@ -120,6 +140,8 @@ fn way_out(region: Region, cover: Region, start: Size) -> Size? {
 // returns the larger half first.
 fn split(piece: Piece, regions: [Region]) -> (Piece, Piece) {
   proved require piece.fits(regions)
+  proved require not piece.covers.is_empty()
+  proved require has_way_out_of_each(piece.region, regions, piece.covers)
   claim result.0.fits(regions) and result.1.fits(regions)
   claim every point: Point {
     piece.is_open_at(regions, point)
@@ -139,13 +161,21 @@ fn split(piece: Piece, regions: [Region]) -> (Piece, Piece) {
 // for each value that it has left. Any way out of any cover would give the right answer.
 fn choose_split(piece: Piece, regions: [Region]) -> (Size, Size) {
   proved require piece.fits(regions)
+  proved require not piece.covers.is_empty()
+  proved require has_way_out_of_each(piece.region, regions, piece.covers)
   claim result.0 < regions.size and result.1 < piece.region.allowed.size
 
   allowed = piece.region.allowed
   var demand = List.filled(allowed.size, 0), tightest = Size(0), fewest = List<Size>()
-  for cover in piece.covers {
+  for at, cover in piece.covers {
+    invariant at == 0 or not fewest.is_empty()
+
     var ways_out = List<Size>()
     for dimension, values in allowed {
+      invariant every done in 0..dimension {
+        if is_way_out(piece.region, regions[cover], done) { not ways_out.is_empty() }
+      }
+
       if not regions[cover].allowed[dimension].has_all(values) {
         ways_out.push(dimension)
         demand[dimension] += 1

@@ -4,7 +4,8 @@
 
 pub module
 
-must only panic explicitly
+// People audit at startup, where a panic would stop their service.
+must not panic
 
 import ./dimensions as naming
 import ./ranking
