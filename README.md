@@ -60,7 +60,7 @@ These times are from [bench/main.stet](bench/main.stet), which peaks at 40 MB.
 
 ## What's proved
 
-These hold for any dimensions, rules and equality function, in every call that returns. The proofs are checked with `Int` values. Other types run the same code, and some are tested.
+These hold for any dimensions, rules and equality function. The proofs are checked with `Int` values. Other types run the same code, and some are tested.
 
 - A lookup names exactly the most specific matches, where "more specific" means a strict subset of the contexts. It gives the value of one of them if they all agree, is ambiguous if any two disagree, and says that nothing matched only if nothing did.
 - The audit reports a pair exactly when they disagree in some context where both are among the most specific matches.
@@ -68,6 +68,6 @@ These hold for any dimensions, rules and equality function, in every call that r
 - If the audit is clean, no lookup is ambiguous.
 - If some rules are accepted, any shuffle of them is too, and builds an identical setting.
 - Dimensions, rules and contexts are refused in just the cases that the table gives.
-- No call panics, unless your equality function does.
+- Every call ends, and none panics, provided that the same is true of your equality function.
 
-These are only tested: that an audit finishes, the order of the lists and that they have no repeats, which of several agreeing values is returned, which error is given, and the wording of messages. The tests also compare lookups and audits with a slow model that lists every context.
+These are only tested: the order of the lists and that they have no repeats, which of several agreeing values is returned, which error is given, and the wording of messages. The tests also compare lookups and audits with a slow model that lists every context.

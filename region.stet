@@ -28,6 +28,12 @@ pub spec fn Region.is_inhabited(self) -> Bool {
   any point: Point { @has_point(point) }
 }
 
+pub spec fn Region.shares_a_value(self, other: Region, dimension: Int) -> Bool {
+  0 <= dimension < @allowed.size and dimension < other.allowed.size and any value: Size {
+    @allowed[dimension].has(value) and other.allowed[dimension].has(value)
+  }
+}
+
 pub spec fn have_dimensions(regions: [Region], count: Int) -> Bool {
   every region in regions { region.allowed.size == count }
 }
@@ -53,6 +59,8 @@ pub fn Region.overlaps(self, other: Region) -> Bool {
   claim every point: Point {
     if @has_point(point) and other.has_point(point) { result }
   }
+
+  claim result == every dimension in 0..@allowed.size { @shares_a_value(other, dimension) }
 
   every dimension in 0..@allowed.size { @allowed[dimension].has_any(other.allowed[dimension]) }
 }

@@ -4,6 +4,8 @@
 // first cuts away what it can with no guess, and only then splits the region in two. It works on
 // whole sets of values, so it never lists the points.
 
+part proofs/search_ends
+
 import ./region { Point, Region, have_dimensions }
 
 // A piece of the region that's still to be searched, and the covers that may reach into it. A cover
@@ -30,10 +32,18 @@ spec fn is_way_out(region: Region, cover: Region, dimension: Int) -> Bool {
   }
 }
 
-// No cover has all of the region.
-spec fn has_way_out_of_each(region: Region, regions: [Region], covers: [Size]) -> Bool {
+// In this dimension, the region has values on both sides of the cover's edge.
+spec fn is_cut(region: Region, cover: Region, dimension: Int) -> Bool {
+  region.shares_a_value(cover, dimension) and is_way_out(region, cover, dimension)
+}
+
+// Each cover has some of the region's points, and lacks others.
+spec fn is_partly_in_each(region: Region, regions: [Region], covers: [Size]) -> Bool {
   every cover in covers {
     cover < regions.size
+      and (every dimension in 0..region.allowed.size {
+        region.shares_a_value(regions[cover], dimension)
+      })
       and any dimension in 0..region.allowed.size { is_way_out(region, regions[cover], dimension) }
   }
 }
@@ -54,6 +64,7 @@ pub fn uncovered_point(take region: Region, regions: [Region], take covers: List
 
   var pending: List<Piece> = [Piece { region, covers }]
   while pending.pop() is some(next) {
+    decreases pending.sum(waiting => waiting.weight(regions))
     invariant every point: Point {
       whole.is_open_at(regions, point)
         == any waiting in pending { waiting.is_open_at(regions, point) }
@@ -80,7 +91,11 @@ pub fn uncovered_point(take region: Region, regions: [Region], take covers: List
 fn simplified(take piece: Piece, regions: [Region]) -> Piece? {
   proved require piece.fits(regions)
   claim if result is some(rest) {
-    rest.fits(regions) and has_way_out_of_each(rest.region, regions, rest.covers)
+    rest.fits(regions) and is_partly_in_each(rest.region, regions, rest.covers)
+  }
+
+  claim if result is some(rest) { rest.weight(regions) <= (old piece).weight(regions) } by {
+    if result is some(rest) { part_is_no_heavier(rest, old piece, regions) }
   }
 
   claim every point: Point {
@@ -92,6 +107,7 @@ fn simplified(take piece: Piece, regions: [Region]) -> Piece? {
   var region = take piece.region, covers = take piece.covers
   loop {
     decreases covers.size
+    invariant is_part_of(region, whole.region)
 
     var remaining = List<Size>(), has_shrunk = false
     for at, cover in covers {
@@ -102,7 +118,8 @@ fn simplified(take piece: Piece, regions: [Region]) -> Piece? {
             and not is_covered(regions, covers[at..], point))
       }
 
-      invariant has_shrunk or has_way_out_of_each(region, regions, remaining)
+      invariant is_part_of(region, whole.region)
+      invariant has_shrunk or is_partly_in_each(region, regions, remaining)
 
       if not region.overlaps(regions[cover]) { continue }
       dimension = try way_out(region, regions[cover], 0)
@@ -141,8 +158,9 @@ fn way_out(region: Region, cover: Region, start: Size) -> Size? {
 fn split(piece: Piece, regions: [Region]) -> (Piece, Piece) {
   proved require piece.fits(regions)
   proved require not piece.covers.is_empty()
-  proved require has_way_out_of_each(piece.region, regions, piece.covers)
+  proved require is_partly_in_each(piece.region, regions, piece.covers)
   claim result.0.fits(regions) and result.1.fits(regions)
+  claim result.0.weight(regions) + result.1.weight(regions) < piece.weight(regions)
   claim every point: Point {
     piece.is_open_at(regions, point)
       == (result.0.is_open_at(regions, point) or result.1.is_open_at(regions, point))
@@ -152,6 +170,8 @@ fn split(piece: Piece, regions: [Region]) -> (Piece, Piece) {
   var inside = copy piece, outside = copy piece
   inside.region.allowed[dimension].retain_all(regions[cover].allowed[dimension])
   outside.region.allowed[dimension].remove_all(regions[cover].allowed[dimension])
+  proof half_is_lighter(inside, piece, regions, cover, dimension)
+  proof half_is_lighter(outside, piece, regions, cover, dimension)
   is_inside_smaller =
     inside.region.allowed[dimension].count() < outside.region.allowed[dimension].count()
   if is_inside_smaller { (outside, inside) } else { (inside, outside) }
@@ -162,16 +182,21 @@ fn split(piece: Piece, regions: [Region]) -> (Piece, Piece) {
 fn choose_split(piece: Piece, regions: [Region]) -> (Size, Size) {
   proved require piece.fits(regions)
   proved require not piece.covers.is_empty()
-  proved require has_way_out_of_each(piece.region, regions, piece.covers)
+  proved require is_partly_in_each(piece.region, regions, piece.covers)
   claim result.0 < regions.size and result.1 < piece.region.allowed.size
+  claim is_cut(piece.region, regions[result.0], result.1)
 
   allowed = piece.region.allowed
   var demand = List.filled(allowed.size, 0), tightest = Size(0), fewest = List<Size>()
   for at, cover in piece.covers {
     invariant at == 0 or not fewest.is_empty()
+    invariant every way in fewest {
+      tightest < regions.size and is_cut(piece.region, regions[tightest], way)
+    }
 
     var ways_out = List<Size>()
     for dimension, values in allowed {
+      invariant every way in ways_out { is_cut(piece.region, regions[cover], way) }
       invariant every done in 0..dimension {
         if is_way_out(piece.region, regions[cover], done) { not ways_out.is_empty() }
       }

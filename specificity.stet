@@ -4,8 +4,9 @@
 
 pub module
 
-// People audit at startup, where a panic would stop their service.
+// People audit at startup, where a panic or an endless loop would stop their service.
 must not panic
+must terminate
 
 import ./dimensions as naming
 import ./ranking
