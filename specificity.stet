@@ -129,12 +129,15 @@ pub fn Setting.lookup(self, context: Context) -> Answer<Value> fails NameError {
     }
   }
 
+  claim if succeeds { @goes_by_name(result) }
+
   @answer_at(@dimensions.point_of(context))
 }
 
 fn Setting.answer_at(self, point: Point) -> Answer<Value> {
   proved require @dimensions.has_point(point)
   claim @is_answer_at(result, point)
+  claim @goes_by_name(result)
 
   winners = ranking.most_specific(@regions, point)
   if winners.is_empty() { return :no_match }
@@ -240,6 +243,21 @@ spec fn Setting.is_answer_at(self, answer: Answer<Value>, point: [Size]) -> Bool
           any candidate in candidates { @is_from(candidate, rule) }
         }
       }
+  }
+}
+
+// The answer lists its rules in order of name, each once, and a value comes from the first of them.
+spec fn Setting.goes_by_name(self, answer: Answer<Value>) -> Bool {
+  match answer {
+    :no_match => true
+    :found(value, names) => not names.is_empty()
+      and (every later in 0..names.size {
+        every earlier in 0..later { names[earlier] < names[later] }
+      })
+      and any rule in @rules { rule.name == names[0] and identical(value, rule.value) }
+    :ambiguous(candidates) => every later in 0..candidates.size {
+      every earlier in 0..later { candidates[earlier].rule < candidates[later].rule }
+    }
   }
 }
 
