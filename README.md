@@ -63,11 +63,11 @@ These times are from [bench/main.stet](bench/main.stet), which peaks at 40 MB.
 These hold for any dimensions, rules and equality function. The proofs are checked with `Int` values. Other types run the same code, and some are tested.
 
 - A lookup names exactly the most specific matches, once each and in order of name, where "more specific" means a strict subset of the contexts. It gives the first one's value if they all agree, is ambiguous if any two disagree, and says that nothing matched only if nothing did.
-- The audit reports a pair exactly when they disagree in some context where both are among the most specific matches.
-- Looking up a reported context succeeds, and is ambiguous between candidates that include both rules.
+- The audit reports a pair exactly when they disagree in some context where both are among the most specific matches. Pairs come once each, in order of name.
+- A reported context has the dimensions in the order that they were declared. Looking it up succeeds, and is ambiguous between candidates that include both rules.
 - If the audit is clean, no lookup is ambiguous.
 - If some rules are accepted, any shuffle of them is too, and builds an identical setting.
 - Dimensions, rules and contexts are refused in just the cases that the table gives.
 - Every call ends, and none panics, provided that the same is true of your equality function.
 
-These are only tested: the order of an audit's pairs and that it has no repeats, which error is given, and the wording of messages. The tests also compare lookups and audits with a slow model that lists every context.
+These are only tested: which error is given, and the wording of messages. The tests also compare lookups and audits with a slow model that lists every context.

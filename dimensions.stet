@@ -103,6 +103,10 @@ internal spec fn Dimensions.spells(self, context: [(Text, Text)], point: [Size])
     and every choice in context { @is_chosen(point, choice.0, choice.1) }
 }
 
+internal spec fn Dimensions.is_in_declared_order(self, context: [(Text, Text)]) -> Bool {
+  every at in 0..context.size { @names.position(context[at].0) == at }
+}
+
 // Declares each dimension with all of its values.
 pub fn Dimensions.new(declared: [Subset]) -> Dimensions fails DimensionError {
   claim succeeds
@@ -198,7 +202,7 @@ internal fn Dimensions.point_of(self, context: Context) -> Point fails NameError
 // Returns the point's context, with the dimensions in the order that they were declared.
 internal fn Dimensions.context_of(self, point: Point) -> Context {
   proved require @has_point(point)
-  claim @spells(result, point)
+  claim @spells(result, point) and @is_in_declared_order(result)
 
   List.filled_by(@names.size, dimension => {
     (@names.key_at(dimension), @values[dimension].key_at(point[dimension]))

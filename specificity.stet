@@ -158,9 +158,16 @@ pub fn Setting.audit(self) -> List<Conflict<Value>> {
     every b in 0..@rules.size { @is_reported_if_it_clashes(result, a, b) }
   }
 
+  claim every conflict in result { @is_written_in_order(conflict) }
+  claim are_in_order(result)
+
   narrower = ranking.narrower_rules(@regions)
   var conflicts = List<Conflict<Value>>()
   for a in 0..@rules.size {
+    invariant every conflict in conflicts {
+      every later in a..@rules.size { conflict.first.rule < @rules[later].name }
+    }
+
     for b in a + 1..@rules.size {
       invariant every conflict in conflicts { @is_shown_by_its_context(conflict) }
       invariant every done in 0..a {
@@ -168,6 +175,13 @@ pub fn Setting.audit(self) -> List<Conflict<Value>> {
       }
 
       invariant every other in 0..b { @is_reported_if_it_clashes(conflicts, a, other) }
+      invariant every conflict in conflicts { @is_written_in_order(conflict) }
+      invariant are_in_order(conflicts)
+      invariant every conflict in conflicts {
+        conflict.first.rule <= @rules[a].name and every later in b..@rules.size {
+          comes_before(conflict, @rules[a].name, @rules[later].name)
+        }
+      }
 
       if not (@regions[a].overlaps(@regions[b]) and @disagree(a, b)) { continue }
       point = ranking.tied_point(@regions, narrower, a, b) else continue
@@ -280,6 +294,24 @@ spec fn Setting.is_reported_if_it_clashes(
 ) -> Bool {
   (every point: Point { not @clash_at(a, b, point) })
     or any conflict in conflicts { @is_from(conflict.first, a) and @is_from(conflict.second, b) }
+}
+
+// The conflict's two rules are in order of name, and its dimensions are in their declared order.
+spec fn Setting.is_written_in_order(self, conflict: Conflict<Value>) -> Bool {
+  conflict.first.rule < conflict.second.rule and @dimensions.is_in_declared_order(conflict.context)
+}
+
+// The order is strict, so no pair is there twice.
+spec fn are_in_order<Value: Owned>(conflicts: [Conflict<Value>]) -> Bool {
+  every later in 0..conflicts.size {
+    every earlier in 0..later {
+      comes_before(conflicts[earlier], conflicts[later].first.rule, conflicts[later].second.rule)
+    }
+  }
+}
+
+spec fn comes_before<Value: Owned>(conflict: Conflict<Value>, first: Str, second: Str) -> Bool {
+  conflict.first.rule < first or (conflict.first.rule == first and conflict.second.rule < second)
 }
 
 // Names are distinct, so the same rules have only one sorted order.
