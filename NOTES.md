@@ -9,7 +9,7 @@
 ## Rules that must always hold
 1. I get the value of the most specific rules that match my context, and am told which they are. A rule is more specific only if it matches a strict subset of the other's contexts, however either is written.
 2. I never get a value when the most specific matches disagree, or when nothing matches.
-3. Shuffling my rules never changes an answer or a report.
+3. Shuffling my rules never changes an answer, a report or an error.
 4. The audit reports a pair of rules exactly when they disagree in some context where both are among the most specific matches.
 5. The context that comes with a reported pair shows that conflict when I look it up.
 6. If the audit is clean, no lookup is ambiguous.
@@ -19,5 +19,5 @@
 - Names are compared byte for byte, so "EU" and "eu" are different values.
 - A value that's listed twice, in a dimension or in a subset, counts once.
 - A rule is never compared with itself, so a lone match gives its value even if that isn't equal to itself, as NaN isn't.
-- If the rules have several mistakes, a repeated name is reported first, and otherwise the mistake in the rule whose name comes first.
+- If the rules have several mistakes, the repeated name that comes first is reported, and if there's none, the mistake in the rule whose name comes first.
 - A conflict's context lists the dimensions in the order that they were declared.

@@ -66,8 +66,9 @@ These hold for any dimensions, rules and equality function. The proofs are check
 - The audit reports a pair exactly when they disagree in some context where both are among the most specific matches. Pairs come once each, in order of name.
 - A reported context has the dimensions in the order that they were declared. Looking it up succeeds, and is ambiguous between candidates that include both rules.
 - If the audit is clean, no lookup is ambiguous.
-- If some rules are accepted, any shuffle of them is too, and builds an identical setting.
+- If some rules are accepted, any shuffle of them is too, and builds an identical setting. If they're refused, any shuffle is refused with the same error.
 - Dimensions, rules and contexts are refused in just the cases that the table gives.
+- A `RuleError` gives the first repeated name, in order of name. If there's none, it names the first rule that has a bad condition.
 - Every call ends, and none panics, provided that the same is true of your equality function.
 
-These are only tested: which error is given, and the wording of messages. The tests also compare lookups and audits with a slow model that lists every context.
+These are only tested: that a `NameError` or a `DimensionError` describes a real mistake, and the wording of messages. The tests also compare lookups and audits with a slow model that lists every context.

@@ -35,3 +35,25 @@ pub fn order_is_ignored(
   proof specificity.same_rules_make_same_setting(first, second)
   proof_only(identical(first, second))
 }
+
+// If some rules are refused, any shuffle of them is refused with the very same error.
+pub fn order_is_ignored_in_errors(
+  dimensions: Dimensions,
+  rules: List<Rule<Int>>,
+  shuffled: List<Rule<Int>>,
+  take are_equal: fn(Int, Int) -> Bool,
+) -> Bool {
+  proved require is_permutation(rules, shuffled)
+  claim result
+
+  _ = Setting(dimensions, rules, are_equal) catch first {
+    _ = Setting(dimensions, shuffled, are_equal) catch second {
+      proof specificity.same_rules_have_same_mistake(dimensions, rules, shuffled, first, second)
+      return first == second
+    }
+
+    return false
+  }
+
+  true
+}

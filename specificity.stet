@@ -8,6 +8,8 @@ pub module
 must not panic
 must terminate
 
+part proofs/shuffles
+
 import ./dimensions as naming
 import ./ranking
 import ./region { Point, Region, have_dimensions }
@@ -103,11 +105,16 @@ pub fn Setting.new(
       and identical(result.are_equal, old are_equal)
   }
 
+  claim if fails error { is_first_mistake(old dimensions, old rules, error) }
+
   // Sorting comes before the checks, so that a shuffle can't change which mistake is reported.
   var sorted = take rules
   sorted.sort_by(rule => rule.name[..])
   for at in 1..sorted.size {
-    if sorted[at - 1].name == sorted[at].name { fail :repeated_name(sorted[at].name) }
+    if sorted[at - 1].name == sorted[at].name {
+      proof first_tie_is_first_repeat(old rules, sorted, at)
+      fail :repeated_name(sorted[at].name)
+    }
   }
 
   var regions = List<Region>()
@@ -208,6 +215,35 @@ fn Setting.candidate(self, rule: Size) -> Candidate<Value> {
 }
 
 // The rest of this file defines the terms that the claims above use. None of it runs.
+
+spec fn is_repeated<Value: Owned>(rules: [Rule<Value>], name: Str) -> Bool {
+  rules.count(rule => rule.name == name) > 1
+}
+
+spec fn is_first_repeated_name<Value: Owned>(rules: [Rule<Value>], name: Str) -> Bool {
+  is_repeated(rules, name) and every rule in rules {
+    if rule.name < name { not is_repeated(rules, rule.name) }
+  }
+}
+
+// The error that the rules have to be refused with. A repeated name comes before a bad condition,
+// and of two mistakes of one kind, the one with the earlier name comes first.
+spec fn is_first_mistake<Value: Owned>(
+  dimensions: Dimensions,
+  rules: [Rule<Value>],
+  error: RuleError,
+) -> Bool {
+  match error {
+    :repeated_name(name) => is_first_repeated_name(rules, name)
+    :bad_condition(name, problem) => rules.all_distinct(rule => rule.name)
+      and (any rule in rules {
+        rule.name == name and dimensions.region_of(rule.when) fails own and own == problem
+      })
+      and every rule in rules {
+        if rule.name < name { dimensions.accepts_conditions(rule.when) }
+      }
+  }
+}
 
 // Rules a and b are both among the most specific matches at the point, and they disagree.
 spec fn Setting.clash_at(self, a: Int, b: Int, point: [Size]) -> Bool {
@@ -312,13 +348,4 @@ spec fn are_in_order<Value: Owned>(conflicts: [Conflict<Value>]) -> Bool {
 
 spec fn comes_before<Value: Owned>(conflict: Conflict<Value>, first: Str, second: Str) -> Bool {
   conflict.first.rule < first or (conflict.first.rule == first and conflict.second.rule < second)
-}
-
-// Names are distinct, so the same rules have only one sorted order.
-internal proof fn same_rules_make_same_setting(a: Setting<Int>, b: Setting<Int>) {
-  require is_permutation(a.rules, b.rules)
-  require identical(a.dimensions, b.dimensions) and identical(a.are_equal, b.are_equal)
-  claim identical(a, b)
-
-  permutation_sorted(a.rules, b.rules, (x, y) => x.name < y.name)
 }
