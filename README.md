@@ -69,6 +69,7 @@ These hold for any dimensions, rules and equality function. The proofs are check
 - If some rules are accepted, any shuffle of them is too, and builds an identical setting. If they're refused, any shuffle is refused with the same error.
 - Dimensions, rules and contexts are refused in just the cases that the table gives.
 - A `RuleError` gives the first repeated name, in order of name. If there's none, it names the first rule that has a bad condition.
+- When a lookup ranks the rules, it compares only those that match.
 - Every call ends, and none panics, provided that the same is true of your equality function.
 
-These are only tested: that a `NameError` or a `DimensionError` describes a real mistake, and the wording of messages. The tests also compare lookups and audits with a slow model that lists every context.
+These are only tested: that a `NameError` or a `DimensionError` describes a real mistake, and the wording of messages. The tests also compare lookups and audits with a slow model that lists every context, and run both on settings that have far too many contexts to list.

@@ -48,6 +48,9 @@ pub fn most_specific(regions: [Region], point: Point) -> List<Size> {
     some_rule_wins(regions, point)
   }
 
+  // Rules that don't match are never compared, so each costs a lookup only one test.
+  claim before Region.is_narrower_than(a, b) { a.has_point(point) and b.has_point(point) }
+
   var matching = List<Size>()
   for rule, region in regions {
     invariant every found in matching { found < rule and regions[found].has_point(point) }

@@ -1,0 +1,115 @@
+// Settings that are far too large to list their contexts, or to compare all their rules in a
+// lookup. Each test takes a moment, and would run out of time if the package began to do either.
+
+import specificity { Candidate, Context, Dimensions, Rule, Setting, Subset, equal }
+
+const flag_count = 200
+
+fn numbered(count: Size) -> List<Text> { List.filled_by(count, number => "{number}") }
+
+// There are 2^200 contexts. The two defaults disagree wherever the other rules leave a gap.
+fn flags_with(rules: List<Rule<Int>>) -> Setting<Int> {
+  flags: List<Subset> = numbered(flag_count).map(flag => (flag, ["off", "on"]))
+  defaults: List<Rule<Int>> = [Rule { name: "a", value: 1 }, Rule { name: "b", value: 2 }]
+  Setting(Dimensions(flags), defaults + rules, equal)
+}
+
+fn only_on(flags: [Int]) -> Context {
+  List.filled_by(flag_count, flag => ("{flag}", if flags.has(flag) { "on" } else { "off" }))
+}
+
+fn exactly(name: Str, choices: [(Text, Text)]) -> Rule<Int> {
+  Rule { name, when: choices.map(((dimension, value)) => (dimension, [value])), value: 3 }
+}
+
+fn same_unless_negative(a: Int, b: Int) -> Bool {
+  if a < 0 or b < 0 {
+    panic("a lookup compared the value of a rule that didn't win")
+  }
+
+  a == b
+}
+
+test "a lookup doesn't compare the rules that don't match" {
+  values = numbered(40)
+  var rules: List<Rule<Int>> = [Rule { name: "default", value: 0 }]
+  for x in values {
+    for y in values {
+      for z in values {
+        rules.push(exactly("{x} {y} {z}", [("x", x), ("y", y), ("z", z)]))
+      }
+    }
+  }
+
+  setting = Setting(Dimensions([("x", values), ("y", values), ("z", values)]), rules, equal)
+  for x in values {
+    expect setting.lookup([("x", x), ("y", "7"), ("z", "39")]) == :found(3, ["{x} 7 39"])
+  }
+}
+
+test "a lookup compares only the values of the most specific matches" {
+  rules: List<Rule<Int>> = [
+    Rule { name: "overridden", value: -1 },
+    Rule { name: "elsewhere", when: [("x", ["1"])], value: -1 },
+    Rule { name: "x", when: [("x", ["0"])], value: 1 },
+    Rule { name: "y", when: [("y", ["0"])], value: 1 },
+  ]
+
+  dimensions = Dimensions([("x", numbered(2)), ("y", numbered(2))])
+  setting = Setting(dimensions, rules, same_unless_negative)
+  expect setting.lookup([("x", "0"), ("y", "0")]) == :found(1, ["x", "y"])
+}
+
+test "a lookup doesn't list contexts" {
+  setting = flags_with([
+    exactly("first", [("0", "on")]),
+    exactly("last", [("199", "on")]),
+    exactly("last two", [("198", "on"), ("199", "on")]),
+  ])
+
+  expect setting.lookup(only_on([199])) == :found(3, ["last"])
+  expect setting.lookup(only_on([0, 198, 199])) == :found(3, ["first", "last two"])
+  expect setting.lookup(only_on([198]))
+    == :ambiguous([Candidate { rule: "a", value: 1 }, Candidate { rule: "b", value: 2 }])
+}
+
+test "an audit finds the only ambiguous context without listing the others" {
+  // Rule n has the contexts that first differ from the gap in flag n.
+  gap = only_on([3, 64, 128, 199])
+  var rules = List<Rule<Int>>()
+  for at, (flag, value) in gap {
+    rules.push(exactly(flag, gap[..at] + [(flag, if value == "on" { "off" } else { "on" })]))
+  }
+
+  expect flags_with(rules).audit().map(conflict => conflict.context) == [gap]
+  rules.push(exactly("gap", gap))
+  expect flags_with(rules).audit().is_empty()
+}
+
+// No rule here can be cut away at first, so the search has to pick the right flags to split on.
+test "an audit doesn't try the values of dimensions that no rule mentions" {
+  var rules = List<Rule<Int>>()
+  for x in ["off", "on"] {
+    for y in ["off", "on"] { rules.push(exactly("{x} {y}", [("100", x), ("101", y)])) }
+  }
+
+  expect flags_with(rules).audit().is_empty()
+  _ = rules.pop()
+  expect flags_with(rules).audit() is [conflict]
+    and conflict.context.has(("100", "on"))
+    and conflict.context.has(("101", "on"))
+}
+
+test "neither call lists the contexts of a few dimensions that have many values" {
+  values = numbered(2000)
+  declared: List<Subset> = numbered(4).map(name => (name, values))
+  var rules: List<Rule<Int>> = [Rule { name: "a", value: 1 }, Rule { name: "b", value: 2 }]
+  for name in numbered(4) {
+    rules.push(Rule { name, when: [(name, values[..1999])], value: 3 })
+  }
+
+  setting = Setting(Dimensions(declared), rules, equal)
+  corner: Context = numbered(4).map(name => (name, "1999"))
+  expect setting.audit().map(conflict => conflict.context) == [corner]
+  expect setting.lookup(corner) is :ambiguous([_, _])
+}
