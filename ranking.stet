@@ -38,6 +38,9 @@ spec fn has_narrower(regions: [Region], region: Region, narrower: BitSet) -> Boo
 // Returns the rules that match the point and have no narrower rule that matches it, in order.
 pub fn most_specific(regions: [Region], point: Point) -> List<Size> {
   proved require have_dimensions(regions, point.size)
+
+  // The next claim implies this one, but is too long to prove an index in an importer's release.
+  claim result.all(rule => rule < regions.size)
   claim every rule in result { wins_at(regions, rule, point) }
   claim every rule in 0..regions.size {
     if wins_at(regions, rule, point) { result.has(rule) }
@@ -84,6 +87,15 @@ fn rules_narrower_than(regions: [Region], region: Region) -> BitSet {
   }
 
   narrower
+}
+
+// Whether rules a and b match any point in common.
+pub fn overlap(regions: [Region], a: Size, b: Size) -> Bool {
+  proved require a < regions.size
+    and b < regions.size
+    and have_dimensions(regions, regions[a].allowed.size)
+
+  regions[a].overlaps(regions[b])
 }
 
 // Returns a point where rules a and b are both among the most specific, if there is one. That's a

@@ -73,8 +73,8 @@ pub type Setting<Value: Owned + Copy> {
   rules: List<Rule<Value>>,
   regions: List<Region>,
   are_equal: fn(Value, Value) -> Bool,
-}
-  claim @regions.size == @rules.size and have_dimensions(@regions, @dimensions.count())
+} where regions.size == rules.size
+  claim have_dimensions(@regions, @dimensions.count())
   claim every rule in 0..@rules.size {
     @dimensions.region_of(@rules[rule].when) returns region and identical(@regions[rule], region)
   }
@@ -190,7 +190,7 @@ pub fn Setting.audit(self) -> List<Conflict<Value>> {
         }
       }
 
-      if not (@regions[a].overlaps(@regions[b]) and @disagree(a, b)) { continue }
+      if not (ranking.overlap(@regions, a, b) and @disagree(a, b)) { continue }
       point = ranking.tied_point(@regions, narrower, a, b) else continue
       context = @dimensions.context_of(point)
       conflicts.push(Conflict { first: @candidate(a), second: @candidate(b), context })
