@@ -60,7 +60,7 @@ These times are from [bench/main.stet](bench/main.stet), which peaks at 40 MB.
 
 ## What's proved
 
-These hold for any dimensions, rules and equality function. The proofs are checked with `Int` values. Other types run the same code, and some are tested.
+These hold for any dimensions, rules and equality function. The proofs are checked with `Int`, `F64`, `Text`, record and variant values, except that those about clean audits, reproducing a conflict and shuffles are checked only with `Int`. Other types run the same code.
 
 - A lookup names exactly the most specific matches, once each and in order of name, where "more specific" means a strict subset of the contexts. It gives the first one's value if they all agree, is ambiguous if any two disagree, and says that nothing matched only if nothing did.
 - The audit reports a pair exactly when they disagree in some context where both are among the most specific matches. Pairs come once each, in order of name.

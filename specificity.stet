@@ -151,9 +151,11 @@ fn Setting.answer_at(self, point: Point) -> Answer<Value> {
 
   // Every pair is compared, since an equality with a tolerance isn't transitive.
   if winners.any(a => winners.any(b => a < b and @disagree(a, b))) {
+    prove @is_ambiguous_at(point)
     return :ambiguous(winners.map(rule => @candidate(rule)))
   }
 
+  prove not @is_ambiguous_at(point)
   :found(@rules[winners[0]].value, winners.map(rule => @rules[rule].name))
 }
 
