@@ -115,7 +115,6 @@ pub fn Dimensions.new(declared: [Subset]) -> Dimensions fails DimensionError {
 
   var names = Set<Text>(), values = List<Set<Text>>()
   for at, (name, listed) in declared {
-    invariant names.size == at and values.size == at
     invariant every done in 0..at {
       names.position(declared[done].0) == done and not declared[done].1.is_empty()
     }

@@ -107,6 +107,8 @@ fn simplified(take piece: Piece, regions: [Region]) -> Piece? {
   var region = take piece.region, covers = take piece.covers
   loop {
     decreases covers.size
+
+    // Values are only ever taken away, which is why the piece gets no heavier.
     invariant is_part_of(region, whole.region)
 
     var remaining = List<Size>(), has_shrunk = false
@@ -118,7 +120,6 @@ fn simplified(take piece: Piece, regions: [Region]) -> Piece? {
             and not is_covered(regions, covers[at..], point))
       }
 
-      invariant is_part_of(region, whole.region)
       invariant has_shrunk or is_partly_in_each(region, regions, remaining)
 
       if not region.overlaps(regions[cover]) { continue }

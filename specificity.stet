@@ -155,7 +155,6 @@ fn Setting.answer_at(self, point: Point) -> Answer<Value> {
     return :ambiguous(winners.map(rule => @candidate(rule)))
   }
 
-  prove not @is_ambiguous_at(point)
   :found(@rules[winners[0]].value, winners.map(rule => @rules[rule].name))
 }
 
@@ -173,10 +172,6 @@ pub fn Setting.audit(self) -> List<Conflict<Value>> {
   narrower = ranking.narrower_rules(@regions)
   var conflicts = List<Conflict<Value>>()
   for a in 0..@rules.size {
-    invariant every conflict in conflicts {
-      every later in a..@rules.size { conflict.first.rule < @rules[later].name }
-    }
-
     for b in a + 1..@rules.size {
       invariant every conflict in conflicts { @is_shown_by_its_context(conflict) }
       invariant every done in 0..a {

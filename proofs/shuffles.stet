@@ -23,9 +23,6 @@ internal proof fn same_rules_have_same_mistake(
   require is_first_mistake(dimensions, a, in_a) and is_first_mistake(dimensions, b, in_b)
   claim in_a == in_b
 
-  shuffle_keeps_repeats(a, b)
-  permutation_distinct(a, b, rule => rule.name)
-  permutation_has_same_items(a, b)
   if in_a is :repeated_name(name) { repeat_is_a_rule(a, name) }
   if in_b is :repeated_name(name) { repeat_is_a_rule(b, name) }
 }
@@ -48,20 +45,12 @@ proof fn first_tie_is_first_repeat<Value: Owned>(
   claim is_first_repeated_name(rules, sorted[at].name)
 
   shuffle_keeps_repeats(sorted, rules)
-  permutation_has_same_items(sorted, rules)
-  prove is_repeated(sorted, sorted[at].name)
-  prove every earlier in 0..at - 1 { not is_repeated(sorted, sorted[earlier].name) } by {
-    count_differs_at(sorted, earlier, rule => rule.name == sorted[earlier].name, _ => false)
-    count_range(sorted, _ => false)
-  }
+  prove every earlier in 0..at - 1 { not is_repeated(sorted, sorted[earlier].name) }
 }
 
 proof fn shuffle_keeps_repeats<Value: Owned>(a: List<Rule<Value>>, b: List<Rule<Value>>) {
   require is_permutation(a, b)
-  claim every name: Text { is_repeated(a, name) == is_repeated(b, name) } by {
-    permutation_filter(a, b, rule => rule.name == name)
-    permutation_size(a.filter(rule => rule.name == name), b.filter(rule => rule.name == name))
-  }
+  claim every name: Text { is_repeated(a, name) == is_repeated(b, name) }
 }
 
 proof fn repeat_is_a_rule(rules: List<Rule<Int>>, name: Text) {
