@@ -14,6 +14,9 @@
 5. The context that comes with a reported pair shows that conflict when I look it up.
 6. If the audit is clean, no lookup is ambiguous.
 7. A misspelled dimension or value is refused, and never quietly matches or fails to match.
+8. An audit at startup always ends, and no call panics, unless my own equality function is at fault.
+9. A lookup names each rule once, and an audit each pair once, in order of name.
+10. A lookup compares only the rules that match. Neither a lookup nor an audit lists every context.
 
 ## Other rules that a user would notice
 - Names are compared byte for byte, so "EU" and "eu" are different values.

@@ -69,7 +69,17 @@ These hold for any dimensions, rules and equality function. The proofs are check
 - If some rules are accepted, any shuffle of them is too, and builds an identical setting. If they're refused, any shuffle is refused with the same error.
 - Dimensions, rules and contexts are refused in just the cases that the table gives.
 - A `RuleError` gives the first repeated name, in order of name. If there's none, it names the first rule that has a bad condition.
-- When a lookup ranks the rules, it compares only those that match.
-- Every call ends, and none panics, provided that the same is true of your equality function.
+- The step that picks a lookup's most specific matches asks which of two rules is narrower only if both match.
+- Every call ends, and none panics, as long as that's true of your equality function and memory doesn't run out.
 
-These are only tested: that a `NameError` or a `DimensionError` describes a real mistake, and the wording of messages. The tests also compare lookups and audits with a slow model that lists every context, and run both on settings that have far too many contexts to list.
+The proofs stop there. They take the claims of Stet's own libraries as given, and don't say how long a call takes, so an audit that's proved to end may still be too slow to wait for.
+
+These are only tested:
+
+- That a lookup does no other work on pairs of rules that don't match, and that neither call lists contexts. The tests use 64,000 rules, or 200 dimensions.
+- That a `NameError` or a `DimensionError` describes a real mistake, and the wording of messages.
+- That a program which adds this package can be released, and that the example above prints what it shows.
+
+The tests also compare lookups and audits with a slow model that lists every context.
+
+Stet doesn't carry the proof that calls end and never panic over to your program. So if your program calls `audit`, it can't say `must terminate` itself, and if it calls `audit` or `lookup`, it can't say `must not panic`. `must only panic explicitly` is fine.
