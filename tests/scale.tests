@@ -113,3 +113,36 @@ test "neither call lists the contexts of a few dimensions that have many values"
   expect setting.audit().map(conflict => conflict.context) == [corner]
   expect setting.lookup(corner) is :ambiguous([_, _])
 }
+
+// The four rules for pros in Europe settle "europe" and "pro", whatever the experiments are.
+test "an audit isn't held up by experiments that settle nothing, whatever they're named" {
+  prefix = each("beta", "trial")
+  var declared: List<Subset> = [
+    ("region", ["us", "eu", "uk"]),
+    ("tier", ["free", "pro"]),
+    ("platform", ["web", "mobile"]),
+  ]
+
+  var rules: List<Rule<Int>> = [
+    Rule { name: "europe", when: [("region", ["eu", "uk"])], value: 1 },
+    Rule { name: "pro", when: [("tier", ["pro"])], value: 3 },
+  ]
+
+  for region in ["eu", "uk"] {
+    for platform in ["web", "mobile"] {
+      name = "pro-{region}-{platform}"
+      rules.push(exactly(name, [("tier", "pro"), ("region", region), ("platform", platform)]))
+    }
+  }
+
+  for n in 0..30 {
+    declared.extend([("offer {n}", ["off", "on"]), ("consent {n}", ["off", "on"])])
+    rules.push(exactly("{prefix}-{n}", [
+      ("tier", "pro"),
+      ("offer {n}", "on"),
+      ("consent {n}", "on"),
+    ]))
+  }
+
+  expect Setting(Dimensions(declared), rules, equal).audit().is_empty()
+}
