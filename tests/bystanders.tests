@@ -1,0 +1,80 @@
+// A few rules decide whether two defaults conflict, among many bystanders that have no bearing on
+// it. An audit that tried the bystanders' combinations would run out of time.
+
+import random
+import specificity { Dimensions, Rule, Setting, Subset, equal }
+
+const bystander_groups = 40
+
+fn random_dimensions(edit rng: random.Rng, prefix: Str, count: Size) -> List<Subset> {
+  List.filled_by(count, at => ("{prefix} {at}", List.filled_by(2 + rng.below(2), n => "{n}")))
+}
+
+fn one_value_of(edit rng: random.Rng, dimension: Subset) -> Subset {
+  (dimension.0, [dimension.1[rng.below(dimension.1.size)]])
+}
+
+// Returns conditions of which every context meets exactly one, and which each name several
+// dimensions.
+fn random_table(edit rng: random.Rng, dimensions: [Subset]) -> List<List<Subset>> {
+  var cells: List<List<Subset>> = [[]]
+  for _ in 0..2 + rng.below(dimensions.size - 1) {
+    var finer = List<List<Subset>>()
+    for cell in cells {
+      unused = dimensions.filter(dimension => not cell.any(given => given.0 == dimension.0))
+      (name, values) = unused[rng.below(unused.size)]
+      for value in values { finer.push(cell + [(name, [value])]) }
+    }
+
+    cells = finer
+  }
+
+  cells
+}
+
+// Returns some cells of a table over a group's own dimensions, but never all of them. So whatever
+// the other dimensions are, some context meets none. A few also name one of the shared dimensions.
+fn random_bystanders(edit rng: random.Rng, own: [Subset], shared: [Subset]) -> List<List<Subset>> {
+  var cells = random_table(edit rng, own)
+  rng.shuffle(edit cells)
+  cells.truncate(1 + rng.below(3))
+  for edit cell in cells {
+    if rng.below(4) == 0 {
+      cell.push(one_value_of(edit rng, shared[rng.below(shared.size)]))
+    }
+  }
+
+  cells
+}
+
+fn check_audit_among_bystanders(seed: u64) {
+  var rng = random.new(seed)
+  shared = random_dimensions(edit rng, "shared", 2 + rng.below(3))
+  var declared = copy shared, conditions = random_table(edit rng, shared)
+  has_gap = rng.below(3) == 0
+  if has_gap { _ = conditions.swap_remove(rng.below(conditions.size)) }
+
+  for group in 0..bystander_groups {
+    own = random_dimensions(edit rng, "group {group}", 2 + rng.below(2))
+    conditions.extend(random_bystanders(edit rng, own, shared))
+    declared.extend(own)
+  }
+
+  // Neither the rules' names nor the dimensions' order says which ones matter.
+  rng.shuffle(edit conditions)
+  rng.shuffle(edit declared)
+  var rules: List<Rule<Int>> = [Rule { name: "a", value: 1 }, Rule { name: "b", value: 2 }]
+  for at, when in conditions { rules.push(Rule { name: "{at}", when, value: 3 }) }
+
+  setting = Setting(Dimensions(declared), rules, equal)
+  if has_gap {
+    expect setting.audit() is [conflict]
+      and setting.lookup(conflict.context) == :ambiguous([conflict.first, conflict.second])
+  } else {
+    expect setting.audit().is_empty()
+  }
+}
+
+test "rules that have no bearing on a conflict don't multiply an audit's time" {
+  check_audit_among_bystanders(u64(each(0..40)))
+}
