@@ -77,6 +77,7 @@ The proofs stop there. They take the claims of Stet's own libraries as given, an
 These are only tested:
 
 - That a lookup does no other work on pairs of rules that don't match, and that neither call lists contexts. The tests use 64,000 rules, or 200 dimensions.
+- That rules which have no bearing on a conflict don't multiply an audit's time, whatever they're named.
 - That a `NameError` or a `DimensionError` describes a real mistake, and the wording of messages.
 - That a program which adds this package can be released, and that the example above prints what it shows.
 

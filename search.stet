@@ -3,6 +3,9 @@
 // This is as hard as Boolean satisfiability, and the search is the usual one for that (DPLL). It
 // first cuts away what it can with no guess, and only then splits the region in two. It works on
 // whole sets of values, so it never lists the points.
+//
+// It splits first on the dimensions that have led to dead ends. Otherwise, if a few covers leave no
+// point, it would find that out again for each combination of the splits that came before them.
 
 part proofs/search_ends
 
@@ -62,6 +65,8 @@ pub fn uncovered_point(take region: Region, regions: [Region], take covers: List
 
   spec whole = Piece { region, covers }
 
+  // For each dimension, how often a piece proved to be covered while it was the last one split.
+  var dead_ends = List.filled(region.allowed.size, 0.0), last_split: Size? = none
   var pending: List<Piece> = [Piece { region, covers }]
   while pending.pop() is some(next) {
     decreases pending.sum(waiting => waiting.weight(regions))
@@ -70,13 +75,20 @@ pub fn uncovered_point(take region: Region, regions: [Region], take covers: List
         == any waiting in pending { waiting.is_open_at(regions, point) }
     }
 
-    piece = simplified(next, regions) else continue
+    piece = simplified(next, regions) else {
+      if last_split is some(dimension) { dead_ends[dimension] += 1.0 }
+      continue
+    }
+
     if piece.covers.is_empty() {
       if piece.region.first_point() is some(point) { return point }
     } else {
+      (cover, dimension) = choose_split(piece, regions, dead_ends)
+      last_split = dimension
+
       // The smaller half is searched first, so that the stack only grows when a dimension is
       // halved.
-      (larger, smaller) = split(piece, regions)
+      (larger, smaller) = split(piece, regions, cover, dimension)
       pending.push(larger)
       pending.push(smaller)
     }
@@ -156,10 +168,9 @@ fn way_out(region: Region, cover: Region, start: Size) -> Size? {
 
 // Splits a piece along one dimension, into the values that a cover allows there and the others. It
 // returns the larger half first.
-fn split(piece: Piece, regions: [Region]) -> (Piece, Piece) {
+fn split(piece: Piece, regions: [Region], cover: Size, dimension: Size) -> (Piece, Piece) {
   proved require piece.fits(regions)
-  proved require not piece.covers.is_empty()
-  proved require is_partly_in_each(piece.region, regions, piece.covers)
+  proved require cover < regions.size and is_cut(piece.region, regions[cover], dimension)
   claim result.0.fits(regions) and result.1.fits(regions)
   claim result.0.weight(regions) + result.1.weight(regions) < piece.weight(regions)
   claim every point: Point {
@@ -167,7 +178,6 @@ fn split(piece: Piece, regions: [Region]) -> (Piece, Piece) {
       == (result.0.is_open_at(regions, point) or result.1.is_open_at(regions, point))
   }
 
-  (cover, dimension) = choose_split(piece, regions)
   var inside = copy piece, outside = copy piece
   inside.region.allowed[dimension].retain_all(regions[cover].allowed[dimension])
   outside.region.allowed[dimension].remove_all(regions[cover].allowed[dimension])
@@ -178,21 +188,22 @@ fn split(piece: Piece, regions: [Region]) -> (Piece, Piece) {
   if is_inside_smaller { (outside, inside) } else { (inside, outside) }
 }
 
-// Picks the cover with the fewest ways out, and of those the dimension that settles the most covers
-// for each value that it has left. Any way out of any cover would give the right answer.
-fn choose_split(piece: Piece, regions: [Region]) -> (Size, Size) {
-  proved require piece.fits(regions)
+// Picks a cover that has few ways out, and whose ways out have led to many dead ends. Of those ways
+// it picks the one with the most dead ends, and then the one that settles the most covers for each
+// value that it has left. Any way out of any cover would give the right answer.
+fn choose_split(piece: Piece, regions: [Region], dead_ends: [F64]) -> (Size, Size) {
+  proved require piece.fits(regions) and dead_ends.size == piece.region.allowed.size
   proved require not piece.covers.is_empty()
   proved require is_partly_in_each(piece.region, regions, piece.covers)
   claim result.0 < regions.size and result.1 < piece.region.allowed.size
   claim is_cut(piece.region, regions[result.0], result.1)
 
   allowed = piece.region.allowed
-  var demand = List.filled(allowed.size, 0), tightest = Size(0), fewest = List<Size>()
+  var demand = List.filled(allowed.size, 0), chosen = Size(0), ways = List<Size>(), top_score = 0.0
   for at, cover in piece.covers {
-    invariant at == 0 or not fewest.is_empty()
-    invariant every way in fewest {
-      tightest < regions.size and is_cut(piece.region, regions[tightest], way)
+    invariant at == 0 or not ways.is_empty()
+    invariant every way in ways {
+      chosen < regions.size and is_cut(piece.region, regions[chosen], way)
     }
 
     var ways_out = List<Size>()
@@ -208,9 +219,10 @@ fn choose_split(piece: Piece, regions: [Region]) -> (Size, Size) {
       }
     }
 
-    if fewest.is_empty() or ways_out.size < fewest.size { (tightest, fewest) = (cover, ways_out) }
+    score = (1.0 + ways_out.sum(way => dead_ends[way])) / F64(ways_out.size)
+    if ways.is_empty() or score > top_score { (chosen, ways, top_score) = (cover, ways_out, score) }
   }
 
-  best = fewest.max_by(dimension => F64(demand[dimension]) / F64(allowed[dimension].count()))
-  (tightest, best else panic("a simplified piece has a way out of each of its covers"))
+  best = ways.max_by(way => (dead_ends[way], F64(demand[way]) / F64(allowed[way].count())))
+  (chosen, best else panic("a simplified piece has a way out of each of its covers"))
 }
