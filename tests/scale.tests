@@ -146,3 +146,10 @@ test "an audit isn't held up by experiments that settle nothing, whatever they'r
 
   expect Setting(Dimensions(declared), rules, equal).audit().is_empty()
 }
+
+test "an audit of an override for each of 20,000 tenants takes a moment" {
+  tenants = numbered(20_000)
+  var rules = tenants.map(tenant => exactly(tenant, [("tenant", tenant)]))
+  rules.push(Rule { name: "default", value: 0 })
+  expect Setting(Dimensions([("tenant", tenants)]), rules, equal).audit().is_empty()
+}
