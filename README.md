@@ -46,17 +46,17 @@ Make a `Setting` for each of your settings, from the same `Dimensions`. Its valu
 
 ## Speed
 
-A lookup tests each rule once, and then compares only those that match. An audit looks at every pair of rules. For each that overlap and disagree, it searches the overlap for a context that no more specific rule covers, as a SAT solver would. That can take time that's exponential in the number of dimensions, and it has no time limit, so audit in a test or at startup, and not on each request.
+A lookup tests each rule once, and then compares only those that match. An audit finds the pairs of rules that overlap. For each pair that disagrees, it searches the overlap for a context that no more specific rule covers, as a SAT solver would. That can take time that's exponential in the number of dimensions, and it has no time limit, so audit in a test or at startup, and not on each request.
 
 These times are from [bench/main.stet](bench/main.stet), which peaks at 40 MB.
 
 | Rules | Lookup | Audit |
 |-|-:|-:|
-| 10,100, on a grid of 100 by 100 | 0.02 ms | 0.4 s |
-| 10,001, over 5,000 tenants | 0.07 ms | 5 s |
-| 10,002, over two dimensions of 10,000 values | 0.05 ms | 11 s |
-| 1,000 nested ranges | 0.7 ms | 0.02 s |
-| 407, in a hard puzzle of 10 dimensions | 0.003 ms | 0.6 s |
+| 10,100, on a grid of 100 by 100 | 0.03 ms | 0.03 s |
+| 10,001, over 5,000 tenants | 0.09 ms | 0.03 s |
+| 10,002, over two dimensions of 10,000 values | 0.06 ms | 0.04 s |
+| 1,000 nested ranges | 1 ms | 0.03 s |
+| 407, in a hard puzzle of 10 dimensions | 0.004 ms | 1.7 s |
 
 ## What's proved
 
@@ -78,6 +78,7 @@ These are only tested:
 
 - That a lookup does no other work on pairs of rules that don't match, and that neither call lists contexts. The tests use 64,000 rules, or 200 dimensions.
 - That rules which have no bearing on a conflict don't multiply an audit's time, whatever they're named.
+- That an audit of tens of thousands of rules is quick if few of them overlap.
 - That a `NameError` or a `DimensionError` describes a real mistake, and the wording of messages.
 - That a program which adds this package can be released, and that the example above prints what it shows.
 

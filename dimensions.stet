@@ -50,8 +50,6 @@ internal spec fn Dimensions.is_declared_by(self, declared: [Subset]) -> Bool {
   }
 }
 
-internal spec fn Dimensions.count(self) -> Int { @names.size }
-
 // The point has a declared value for each dimension.
 internal spec fn Dimensions.has_point(self, point: [Size]) -> Bool {
   point.size == @values.size
@@ -134,6 +132,8 @@ pub fn Dimensions.new(declared: [Subset]) -> Dimensions fails DimensionError {
 
   Dimensions { names, values }
 }
+
+internal fn Dimensions.count(self) -> Size { @names.size }
 
 // Returns the points that meet all the conditions. A dimension with no condition allows any value.
 internal fn Dimensions.region_of(self, conditions: [Subset]) -> Region fails NameError {

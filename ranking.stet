@@ -2,6 +2,7 @@
 // value plays no part here.
 
 import bitset { BitSet }
+import ./index { Index }
 import ./region { Point, Region, have_dimensions }
 import ./search
 
@@ -70,55 +71,61 @@ pub fn most_specific(regions: [Region], point: Point) -> List<Size> {
 }
 
 // Returns, for each rule, the rules that are narrower. An audit works this out once for all pairs.
-pub fn narrower_rules(regions: [Region]) -> List<BitSet> {
-  proved require every region in regions { have_dimensions(regions, region.allowed.size) }
-  claim lists_narrower(regions, result)
+pub fn narrower_rules(index: Index) -> List<BitSet> {
+  claim lists_narrower(index.regions, result)
 
-  regions.map(region => rules_narrower_than(regions, region))
+  List.filled_by(index.regions.size, rule => rules_narrower_than(index, rule))
 }
 
-fn rules_narrower_than(regions: [Region], region: Region) -> BitSet {
-  proved require have_dimensions(regions, region.allowed.size)
-  claim has_narrower(regions, region, result)
+fn rules_narrower_than(index: Index, rule: Size) -> BitSet {
+  require rule < index.regions.size
+  claim has_narrower(index.regions, index.regions[rule], result)
 
-  var narrower = BitSet.new()
-  for rule, other in regions {
-    if other.is_narrower_than(region) { narrower.add(rule) }
+  region = index.regions[rule]
+  BitSet.of(
+    index.near(region).list().filter(other => index.regions[other].is_narrower_than(region))
+  )
+}
+
+// Returns the rules after this one that match any point in common with it, in order.
+pub fn later_overlapping(index: Index, rule: Size) -> List<Size> {
+  require rule < index.regions.size
+  claim result.all(other => rule < other < index.regions.size)
+  claim is_ascending(result)
+  claim every other in rule + 1..index.regions.size {
+    every point: Point {
+      if index.regions[rule].has_point(point) and index.regions[other].has_point(point) {
+        result.has(other)
+      }
+    }
   }
 
-  narrower
-}
-
-// Whether rules a and b match any point in common.
-pub fn overlap(regions: [Region], a: Size, b: Size) -> Bool {
-  proved require a < regions.size
-    and b < regions.size
-    and have_dimensions(regions, regions[a].allowed.size)
-
-  regions[a].overlaps(regions[b])
+  region = index.regions[rule]
+  index.near(region).list().filter(other => other > rule and index.regions[other].overlaps(region))
 }
 
 // Returns a point where rules a and b are both among the most specific, if there is one. That's a
 // point in both their regions, and in none that's narrower than either.
-pub fn tied_point(regions: [Region], narrower: [BitSet], a: Size, b: Size) -> Point? {
-  proved require a < regions.size
-    and b < regions.size
-    and have_dimensions(regions, regions[a].allowed.size)
-  proved require lists_narrower(regions, narrower)
+pub fn tied_point(index: Index, narrower: [BitSet], a: Size, b: Size) -> Point? {
+  proved require a < index.regions.size and b < index.regions.size
+  proved require lists_narrower(index.regions, narrower)
   claim if result is some(point) {
-    wins_at(regions, a, point) and wins_at(regions, b, point)
+    wins_at(index.regions, a, point) and wins_at(index.regions, b, point)
   } else {
     every point: Point {
-      not (wins_at(regions, a, point) and wins_at(regions, b, point))
+      not (wins_at(index.regions, a, point) and wins_at(index.regions, b, point))
     }
   }
 
   // The search would find this too, but only after listing all that a broad rule gives way to.
   if narrower[a].has(b) or narrower[b].has(a) { return none }
 
+  // A broad rule may give way to thousands, of which only those near the overlap can matter.
+  overlap = index.regions[a].intersection(index.regions[b])
   var overriding = copy narrower[a]
   overriding.add_all(narrower[b])
-  search.uncovered_point(regions[a].intersection(regions[b]), regions, overriding.list())
+  overriding.retain_all(index.near(overlap))
+  search.uncovered_point(overlap, index.regions, overriding.list())
 }
 
 // If any rule matches, one of those that match has none narrower, as strict subsets have no cycles.

@@ -11,6 +11,7 @@ must terminate
 part proofs/shuffles
 
 import ./dimensions as naming
+import ./index { Index }
 import ./ranking
 import ./region { Point, Region, have_dimensions }
 
@@ -169,26 +170,32 @@ pub fn Setting.audit(self) -> List<Conflict<Value>> {
   claim every conflict in result { @is_written_in_order(conflict) }
   claim are_in_order(result)
 
-  narrower = ranking.narrower_rules(@regions)
+  index = Index(@regions, @dimensions.count())
+  narrower = ranking.narrower_rules(index)
   var conflicts = List<Conflict<Value>>()
   for a in 0..@rules.size {
-    for b in a + 1..@rules.size {
+    invariant every conflict in conflicts {
+      every later in a..@rules.size { conflict.first.rule < @rules[later].name }
+    }
+
+    rivals = ranking.later_overlapping(index, a)
+    for at, b in rivals {
       invariant every conflict in conflicts { @is_shown_by_its_context(conflict) }
       invariant every done in 0..a {
         every other in 0..@rules.size { @is_reported_if_it_clashes(conflicts, done, other) }
       }
 
-      invariant every other in 0..b { @is_reported_if_it_clashes(conflicts, a, other) }
+      invariant every other in rivals[..at] { @is_reported_if_it_clashes(conflicts, a, other) }
       invariant every conflict in conflicts { @is_written_in_order(conflict) }
       invariant are_in_order(conflicts)
       invariant every conflict in conflicts {
-        conflict.first.rule <= @rules[a].name and every later in b..@rules.size {
+        conflict.first.rule <= @rules[a].name and every later in rivals[at..] {
           comes_before(conflict, @rules[a].name, @rules[later].name)
         }
       }
 
-      if not (ranking.overlap(@regions, a, b) and @disagree(a, b)) { continue }
-      point = ranking.tied_point(@regions, narrower, a, b) else continue
+      if not @disagree(a, b) { continue }
+      point = ranking.tied_point(index, narrower, a, b) else continue
       context = @dimensions.context_of(point)
       conflicts.push(Conflict { first: @candidate(a), second: @candidate(b), context })
     }

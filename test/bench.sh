@@ -1,6 +1,7 @@
 #!/bin/sh
 # Runs the largest settings that README.md mentions, in an optimized build. The benchmark checks how
-# many conflicts each audit finds. It takes about 20 s, and the limit leaves room for a slow machine.
+# many conflicts each audit finds. It takes a few seconds, and the limit leaves room for a
+# slow machine.
 set -eu
 
 folder=$(mktemp -d)
