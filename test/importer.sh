@@ -48,3 +48,29 @@ fn main() {
 END
 echo 0 > expected
 release_and_compare
+
+# A program that says it can't panic or loop forever can still look its settings up. The lookup is
+# given any setting and any context, so nothing here rests on what they are.
+cat > src/main.stet <<'END'
+must not panic
+must terminate
+
+import local/specificity { Context, Dimensions, Rule, Setting, equal }
+
+fn print_lookup(limit: Setting<Int>, context: Context) {
+  answer = limit.lookup(context) catch e { return Console.print("{e}") }
+  if answer is :found(value, _) { Console.print("{value}") }
+}
+
+fn main() {
+  rules: List<Rule<Int>> = [Rule { name: "pro", when: [("tier", ["pro"])], value: 600 }]
+  limit = Setting(Dimensions([("tier", ["free", "pro"])]), rules, equal)
+  print_lookup(limit, [("tier", "pro")])
+  print_lookup(limit, [])
+}
+END
+cat > expected <<'END'
+600
+the dimension "tier" needs a value
+END
+release_and_compare
