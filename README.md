@@ -84,4 +84,4 @@ These are only tested:
 
 The tests also compare lookups and audits with a slow model that lists every context.
 
-Stet doesn't carry the proof that calls end and never panic over to your program. So if your program calls `audit`, it can't say `must terminate` itself, and if it calls `audit` or `lookup`, it can't say `must not panic`. `must only panic explicitly` is fine.
+Your own program can say `must not panic` and `must terminate`, and still build settings and look them up. Stet doesn't carry the audit's longer proofs over, so a program that calls `audit` can say neither. Audit in a test instead, or say `must only panic explicitly`.

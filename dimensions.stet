@@ -10,8 +10,7 @@ pub type Subset = (Text, List<Text>)
 pub type Context = List<(Text, Text)>
 
 // A name's position in its Set is its number.
-pub type Dimensions { names: Set<Text>, values: List<Set<Text>> }
-  claim @names.size == @values.size
+pub type Dimensions { names: Set<Text>, values: List<Set<Text>> } where names.size == values.size
 
 pub type DimensionError = repeated_dimension(Text) | no_values(Text)
 
@@ -175,6 +174,7 @@ internal fn Dimensions.region_of(self, conditions: [Subset]) -> Region fails Nam
 
 internal fn Dimensions.point_of(self, context: Context) -> Point fails NameError {
   claim succeeds == @accepts_context(context)
+  claim if succeeds { result.size == @count() }
   claim if succeeds { @spells(context, result) }
   claim if succeeds {
     every other: Point {

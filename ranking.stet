@@ -38,7 +38,7 @@ spec fn has_narrower(regions: [Region], region: Region, narrower: BitSet) -> Boo
 
 // Returns the rules that match the point and have no narrower rule that matches it, in order.
 pub fn most_specific(regions: [Region], point: Point) -> List<Size> {
-  proved require have_dimensions(regions, point.size)
+  require regions.all(region => region.allowed.size == point.size)
 
   // The next claim implies this one, but is too long to prove an index in an importer's release.
   claim result.all(rule => rule < regions.size)

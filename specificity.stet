@@ -13,7 +13,7 @@ part proofs/shuffles
 import ./dimensions as naming
 import ./index { Index }
 import ./ranking
-import ./region { Point, Region, have_dimensions }
+import ./region { Point, Region }
 
 // Your dimensions, each with its values. Any number of settings can use the same ones.
 pub type Dimensions = naming.Dimensions
@@ -74,8 +74,9 @@ pub type Setting<Value: Owned + Copy> {
   rules: List<Rule<Value>>,
   regions: List<Region>,
   are_equal: fn(Value, Value) -> Bool,
-} where regions.size == rules.size
-  claim have_dimensions(@regions, @dimensions.count())
+}
+  where regions.size == rules.size
+    and regions.all(region => region.allowed.size == dimensions.count())
   claim every rule in 0..@rules.size {
     @dimensions.region_of(@rules[rule].when) returns region and identical(@regions[rule], region)
   }
@@ -143,6 +144,7 @@ pub fn Setting.lookup(self, context: Context) -> Answer<Value> fails NameError {
 }
 
 fn Setting.answer_at(self, point: Point) -> Answer<Value> {
+  require point.size == @dimensions.count()
   proved require @dimensions.has_point(point)
   claim @is_answer_at(result, point)
   claim @goes_by_name(result)
@@ -153,7 +155,14 @@ fn Setting.answer_at(self, point: Point) -> Answer<Value> {
   // Every pair is compared, since an equality with a tolerance isn't transitive.
   if winners.any(a => winners.any(b => a < b and @disagree(a, b))) {
     prove @is_ambiguous_at(point)
-    return :ambiguous(winners.map(rule => @candidate(rule)))
+    candidates = winners.map(rule => @candidate(rule))
+
+    // Without this step, the proof is only found by a long search.
+    prove every rule in 0..@rules.size {
+      if winners.find(rule) is some(at) { @is_from(candidates[at], rule) }
+    }
+
+    return :ambiguous(candidates)
   }
 
   :found(@rules[winners[0]].value, winners.map(rule => @rules[rule].name))
