@@ -46,7 +46,7 @@ Make a `Setting` for each of your settings, from the same `Dimensions`. Its valu
 
 ## Speed
 
-A lookup tests each rule once, and then compares only those that match. An audit finds the pairs of rules that overlap. For each pair that disagrees, it searches the overlap for a context that no more specific rule covers, as a SAT solver would. That can take time that's exponential in the number of dimensions, and it has no time limit, so audit in a test or at startup, and not on each request.
+A lookup tests each rule once, and then compares only those that match. An audit finds the pairs of rules that overlap. For each pair that disagrees, it searches the overlap for a context that no more specific rule covers, as a SAT solver would. That can take time that's exponential in the number of dimensions, and it has no time limit, so audit in a test or at startup, and not on each request. To set a limit, call it inside `tasks.isolated` with a `cpu` limit.
 
 These times are from [bench/main.stet](bench/main.stet), which peaks at 40 MB.
 
@@ -57,6 +57,12 @@ These times are from [bench/main.stet](bench/main.stet), which peaks at 40 MB.
 | 10,002, over two dimensions of 10,000 values | 0.06 ms | 0.04 s |
 | 1,000 nested ranges | 1 ms | 0.03 s |
 | 407, in a hard puzzle of 10 dimensions | 0.004 ms | 1.7 s |
+
+Three kinds of setting cost much more than their size suggests:
+
+- **Thousands of rules that all overlap and disagree.** With a rule for each "level at least x and difficulty at least y", an audit takes 0.03 s for 500 rules and 30 s for 5,000.
+- **Many rules over a dimension that has many values.** A rule for each tenant takes 65 MB to audit for 20,000 tenants, and 1.3 GB for 100,000.
+- **Hundreds of matches at once, over hundreds of dimensions.** With a rule for each flag, a lookup takes 3 ms for 200 flags and 60 ms for 500.
 
 ## What's proved
 
@@ -77,10 +83,10 @@ The proofs stop there. They take the claims of Stet's own libraries as given, an
 These are only tested:
 
 - That a lookup does no other work on pairs of rules that don't match, and that neither call lists contexts. The tests use 64,000 rules, or 200 dimensions.
-- That rules which have no bearing on a conflict don't multiply an audit's time, whatever they're named.
+- That rules which have no bearing on a conflict don't multiply an audit's time, whatever they're named. The search only steers away from them, so some set of rules may still defeat it.
 - That an audit of tens of thousands of rules is quick if few of them overlap.
 - That a `NameError` or a `DimensionError` describes a real mistake, and the wording of messages.
-- That a program which adds this package can be released, and that the example above prints what it shows.
+- That a program which adds this package can be released, even under `must not panic` if it doesn't audit, and that the example above prints what it shows.
 
 The tests also compare lookups and audits with a slow model that lists every context.
 
