@@ -1,0 +1,53 @@
+// Which of two rules beats the other, where they both match. A rule is its region here.
+
+import ./region { Region }
+
+// The numbers of some dimensions, weightiest first.
+pub type Precedence = List<Size>
+
+// Why one rule beats another: it's more specific, or this dimension of the precedence decided.
+pub type Advantage = more_specific | dimension(Size)
+
+// The spec's meaning of "beats".
+pub spec fn beats(a: Region, b: Region, precedence: [Size]) -> Bool {
+  a.is_strict_subset_of(b)
+    or (not b.is_strict_subset_of(a)
+      and any place in 0..precedence.size { is_ahead_at(a, b, precedence, place) })
+}
+
+// The two first differ at this place in the precedence, and a allows a strict subset there.
+pub spec fn is_ahead_at(a: Region, b: Region, precedence: [Size], place: Int) -> Bool {
+  0 <= place < precedence.size
+    and (every earlier in 0..place { are_level_in(a, b, precedence[earlier]) })
+    and is_within_in(a, b, precedence[place])
+    and not is_within_in(b, a, precedence[place])
+}
+
+spec fn are_level_in(a: Region, b: Region, dimension: Int) -> Bool {
+  is_within_in(a, b, dimension) and is_within_in(b, a, dimension)
+}
+
+// In this dimension, b allows each value that a does.
+spec fn is_within_in(a: Region, b: Region, dimension: Int) -> Bool {
+  0 <= dimension < a.allowed.size and dimension < b.allowed.size and every value: Size {
+    if a.allowed[dimension].has(value) { b.allowed[dimension].has(value) }
+  }
+}
+
+// Returns why a beats b, or none if it doesn't. That's only exact if neither is empty, which is
+// enough, since an empty one matches no context.
+pub fn advantage(a: Region, b: Region, precedence: [Size]) -> Advantage? {
+  require a.allowed.size == b.allowed.size
+  require precedence.all(dimension => dimension < a.allowed.size)
+  claim if a.is_inhabited() and b.is_inhabited() { (result is not none) == beats(a, b, precedence) }
+
+  if a.is_narrower_than(b) { return :more_specific }
+
+  // If b is the narrower, a has all of b's values in every dimension, so it can't win below.
+  for dimension in precedence {
+    if not b.allowed[dimension].has_all(a.allowed[dimension]) { return none }
+    if not a.allowed[dimension].has_all(b.allowed[dimension]) { return :dimension(dimension) }
+  }
+
+  none
+}

@@ -1,0 +1,30 @@
+import ./region_samples { Sample, region_of }
+
+test "a narrower rule wins by that, whatever the precedence" {
+  narrow = region_of([[0], [0, 1]])
+  broad = region_of([[0, 1], [0, 1]])
+  precedence = each<Precedence>([], [0], [1], [0, 1], [1, 0])
+  expect advantage(narrow, broad, precedence) == :more_specific
+  expect advantage(broad, narrow, precedence) is none
+}
+
+test "the first listed dimension in which two rules differ decides" {
+  a = region_of([[0], [0, 1], [0]])
+  b = region_of([[0, 1], [0], [0]])
+  expect advantage(a, b, [2, 0, 1]) == :dimension(0) and advantage(b, a, [2, 0, 1]) is none
+  expect advantage(b, a, [2, 1, 0]) == :dimension(1) and advantage(a, b, [2, 1, 0]) is none
+  expect advantage(a, b, [2]) is none and advantage(b, a, [2]) is none
+}
+
+test "if neither has a subset of the other's values there, later dimensions aren't consulted" {
+  a = region_of([[0, 1], [0]])
+  b = region_of([[1, 2, 3], [0, 1]])
+  expect advantage(a, b, [0, 1]) is none and advantage(b, a, [0, 1]) is none
+}
+
+test "no two rules beat each other" (first: Sample, second: Sample) {
+  a = first.region()
+  b = second.region()
+  precedence = each<Precedence>([], [1], [2, 0], [0, 1, 2])
+  expect advantage(a, b, precedence) is none or advantage(b, a, precedence) is none
+}
