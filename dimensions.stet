@@ -1,6 +1,7 @@
 // The user's dimensions, and the translation between their names and the numbers in a Region.
 
 import bitset { BitSet }
+import ./precedence { Precedence }
 import ./region { Point, Region }
 
 // A dimension's name and some of its values, such as `("region", ["eu", "uk"])`.
@@ -21,6 +22,9 @@ pub type NameError =
   | repeated_dimension(Text)
   | missing_dimension(Text)
 
+// The first entry of a precedence that's wrong.
+pub type PrecedenceError = unknown_dimension(Text) | repeated_dimension(Text)
+
 DimensionError is Shown {
   fn text(self) -> Text {
     match self {
@@ -37,6 +41,15 @@ NameError is Shown {
       :unknown_value(name, value) => "the dimension \"{name}\" has no value \"{value}\""
       :repeated_dimension(name) => "the dimension \"{name}\" is given twice"
       :missing_dimension(name) => "the dimension \"{name}\" needs a value"
+    }
+  }
+}
+
+PrecedenceError is Shown {
+  fn text(self) -> Text {
+    match self {
+      :unknown_dimension(name) => "the precedence names \"{name}\", which isn't a dimension"
+      :repeated_dimension(name) => "the precedence names \"{name}\" twice"
     }
   }
 }
@@ -102,6 +115,40 @@ internal spec fn Dimensions.spells(self, context: [(Text, Text)], point: [Size])
 
 internal spec fn Dimensions.is_in_declared_order(self, context: [(Text, Text)]) -> Bool {
   every at in 0..context.size { @names.position(context[at].0) == at }
+}
+
+internal spec fn Dimensions.accepts_precedence(self, names: [Text]) -> Bool {
+  every at in 0..names.size { @accepts_entry(names, at) }
+}
+
+spec fn Dimensions.accepts_entry(self, names: [Text], at: Int) -> Bool {
+  0 <= at < names.size
+    and @names.has(names[at])
+    and every earlier in 0..at { names[earlier] != names[at] }
+}
+
+// The error gives the first entry that's wrong, and says what's wrong with it.
+internal spec fn Dimensions.is_first_bad_entry(
+  self,
+  names: [Text],
+  error: PrecedenceError,
+) -> Bool {
+  any at in 0..names.size {
+    (every earlier in 0..at { @accepts_entry(names, earlier) }) and match error {
+      :unknown_dimension(name) => name == names[at] and not @names.has(name)
+      :repeated_dimension(name) => name == names[at] and names[..at].has(name)
+    }
+  }
+}
+
+internal spec fn Dimensions.is_named(self, dimension: Int, name: Str) -> Bool {
+  @names.position(name) is some(number) and number == dimension
+}
+
+// The names are this precedence's dimensions, in its order.
+internal spec fn Dimensions.spells_precedence(self, names: [Text], precedence: [Size]) -> Bool {
+  precedence.size == names.size
+    and every at in 0..names.size { @is_named(precedence[at], names[at]) }
 }
 
 // Declares each dimension with all of its values.
@@ -206,6 +253,22 @@ internal fn Dimensions.context_of(self, point: Point) -> Context {
   List.filled_by(@names.size, dimension => {
     (@names.key_at(dimension), @values[dimension].key_at(point[dimension]))
   })
+}
+
+internal fn Dimensions.precedence_of(self, names: [Text]) -> Precedence fails PrecedenceError {
+  claim succeeds == @accepts_precedence(names)
+  claim if succeeds { result.all(dimension => dimension < @count()) }
+  claim if succeeds { @spells_precedence(names, result) }
+  claim if fails error { @is_first_bad_entry(names, error) }
+
+  var precedence = Precedence()
+  for name in names {
+    dimension = @names.position(name) else fail :unknown_dimension(name)
+    if precedence.has(dimension) { fail :repeated_dimension(name) }
+    precedence.push(dimension)
+  }
+
+  precedence
 }
 
 fn Dimensions.dimension_number(self, name: Str) -> Size fails NameError {

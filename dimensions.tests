@@ -46,6 +46,16 @@ test "a point's context leads back to it" {
   expect dimensions.point_of(dimensions.context_of(point)) == point
 }
 
+test "a precedence is refused for its first entry that's undeclared or repeated" {
+  dimensions = service()
+  expect dimensions.precedence_of([]).is_empty()
+  expect dimensions.precedence_of(["tier", "region"]) == [1, 0]
+  expect dimensions.precedence_of(["tier", "os", "tier", "Tier"]) fails :unknown_dimension("os")
+  expect dimensions.precedence_of(["os", "os"]) fails :unknown_dimension("os")
+  expect dimensions.precedence_of(["tier", "region", "region", "tier", "os"]) fails error
+    and error == :repeated_dimension("region")
+}
+
 test "errors name what's wrong" {
   expect "{DimensionError.repeated_dimension("tier")}" == `the dimension "tier" is declared twice`
   expect "{DimensionError.no_values("tier")}" == `the dimension "tier" has no values`
@@ -53,4 +63,7 @@ test "errors name what's wrong" {
   expect "{NameError.unknown_value("tier", "eu")}" == `the dimension "tier" has no value "eu"`
   expect "{NameError.repeated_dimension("tier")}" == `the dimension "tier" is given twice`
   expect "{NameError.missing_dimension("tier")}" == `the dimension "tier" needs a value`
+  expect "{PrecedenceError.unknown_dimension("teir")}"
+    == `the precedence names "teir", which isn't a dimension`
+  expect "{PrecedenceError.repeated_dimension("tier")}" == `the precedence names "tier" twice`
 }
