@@ -1,6 +1,7 @@
 // Resolves settings from rules over your own dimensions. The most specific rule wins, whatever
 // order the rules are in. One rule is more specific than another if it matches a strict subset of
-// the other's contexts.
+// the other's contexts. Where neither is, a precedence among the dimensions may decide. The winners
+// in a context are the matching rules that no matching rule beats in either way.
 
 pub module
 
@@ -12,6 +13,7 @@ part proofs/shuffles
 
 import ./dimensions as naming
 import ./index { Index }
+import ./precedence { Precedence }
 import ./ranking
 import ./region { Point, Region }
 
@@ -26,6 +28,7 @@ pub type Context = naming.Context
 
 pub type DimensionError = naming.DimensionError
 pub type NameError = naming.NameError
+pub type PrecedenceError = naming.PrecedenceError
 
 // Gives a setting a value in the contexts that are within every subset of `when`.
 pub data Rule<Value: Owned> { name: Text, when: List<Subset> = [], value: Value }
@@ -45,14 +48,14 @@ RuleError is Shown {
 // A rule's name, and the value that it gives.
 pub data Candidate<Value: Owned> { rule: Text, value: Value }
 
-// Each list has all of the most specific matches, in order of name.
+// Each list has all of the winners, in order of name.
 pub type Answer<Value: Owned> =
   | found(Value, List<Text>)
   | no_match
   | ambiguous(List<Candidate<Value>>)
 
-// Two rules that disagree, and a context in which both are among the most specific matches. The
-// first is the one whose name comes first.
+// Two rules that disagree, and a context in which both are winners. The first is the one whose name
+// comes first.
 pub data Conflict<Value: Owned> {
   first: Candidate<Value>,
   second: Candidate<Value>,
@@ -73,10 +76,12 @@ pub type Setting<Value: Owned + Copy> {
   dimensions: Dimensions,
   rules: List<Rule<Value>>,
   regions: List<Region>,
+  precedence: Precedence,
   are_equal: fn(Value, Value) -> Bool,
 }
   where regions.size == rules.size
     and regions.all(region => region.allowed.size == dimensions.count())
+    and precedence.all(dimension => dimension < dimensions.count())
   claim every rule in 0..@rules.size {
     @dimensions.region_of(@rules[rule].when) returns region and identical(@regions[rule], region)
   }
@@ -105,6 +110,7 @@ pub fn Setting.new(
     is_permutation(result.rules, old rules)
       and identical(result.dimensions, old dimensions)
       and identical(result.are_equal, old are_equal)
+      and result.precedence.is_empty()
   }
 
   claim if fails error { is_first_mistake(old dimensions, old rules, error) }
@@ -125,11 +131,27 @@ pub fn Setting.new(
     regions.push(region)
   }
 
-  Setting { dimensions, rules: sorted, regions, are_equal }
+  Setting { dimensions, rules: sorted, regions, precedence: [], are_equal }
 }
 
-// Finds the setting's value in a context. If several most specific rules match and they all agree,
-// the value is the first one's.
+// Returns the setting with these dimensions as its precedence, weightiest first, in place of any
+// that it had. If neither of two rules is more specific, the first of these in which they allow
+// different values decides: one beats the other if it allows a strict subset of the other's there.
+pub fn Setting.with_precedence(take self, names: [Text]) -> Setting<Value> fails PrecedenceError {
+  claim succeeds == (old @dimensions).accepts_precedence(names)
+  claim if succeeds {
+    result.dimensions.spells_precedence(names, result.precedence)
+      and identical(result, Setting { ..old self, precedence: result.precedence })
+  }
+
+  claim if fails error { (old @dimensions).is_first_bad_entry(names, error) }
+
+  precedence = @dimensions.precedence_of(names)
+  Setting { ..self, precedence }
+}
+
+// Finds the setting's value in a context. If there are several winners and they all agree, the
+// value is the first one's.
 pub fn Setting.lookup(self, context: Context) -> Answer<Value> fails NameError {
   claim succeeds == @dimensions.accepts_context(context)
   claim if succeeds {
@@ -149,7 +171,7 @@ fn Setting.answer_at(self, point: Point) -> Answer<Value> {
   claim @is_answer_at(result, point)
   claim @goes_by_name(result)
 
-  winners = ranking.most_specific(@regions, point)
+  winners = ranking.winners(@regions, @precedence, point)
   if winners.is_empty() { return :no_match }
 
   // Every pair is compared, since an equality with a tolerance isn't transitive.
@@ -180,7 +202,7 @@ pub fn Setting.audit(self) -> List<Conflict<Value>> {
   claim are_in_order(result)
 
   index = Index(@regions, @dimensions.count())
-  narrower = ranking.narrower_rules(index)
+  stronger = ranking.stronger_rules(index, @precedence)
   var conflicts = List<Conflict<Value>>()
   for a in 0..@rules.size {
     invariant every conflict in conflicts {
@@ -203,7 +225,7 @@ pub fn Setting.audit(self) -> List<Conflict<Value>> {
       }
 
       if not @disagree(a, b) { continue }
-      point = ranking.tied_point(index, narrower, a, b) else continue
+      point = ranking.tied_point(index, @precedence, stronger, a, b) else continue
       context = @dimensions.context_of(point)
       conflicts.push(Conflict { first: @candidate(a), second: @candidate(b), context })
     }
@@ -257,11 +279,15 @@ spec fn is_first_mistake<Value: Owned>(
   }
 }
 
-// Rules a and b are both among the most specific matches at the point, and they disagree.
+spec fn Setting.wins_at(self, rule: Int, point: [Size]) -> Bool {
+  ranking.wins_at(@regions, @precedence, rule, point)
+}
+
+// Rules a and b are both winners at the point, and they disagree.
 spec fn Setting.clash_at(self, a: Int, b: Int, point: [Size]) -> Bool {
   0 <= a < b < @rules.size
-    and ranking.wins_at(@regions, a, point)
-    and ranking.wins_at(@regions, b, point)
+    and @wins_at(a, point)
+    and @wins_at(b, point)
     and not (@are_equal(@rules[a].value, @rules[b].value)
       and @are_equal(@rules[b].value, @rules[a].value))
 }
@@ -284,24 +310,20 @@ spec fn Setting.is_answer_at(self, answer: Answer<Value>, point: [Size]) -> Bool
     :no_match => every rule in @rules { not @dimensions.matches(rule.when, point) }
     :found(value, names) => not @is_ambiguous_at(point)
       and (any rule in 0..@rules.size {
-        ranking.wins_at(@regions, rule, point) and identical(value, @rules[rule].value)
+        @wins_at(rule, point) and identical(value, @rules[rule].value)
       })
       and (every name in names {
-        any rule in 0..@rules.size {
-          ranking.wins_at(@regions, rule, point) and name == @rules[rule].name
-        }
+        any rule in 0..@rules.size { @wins_at(rule, point) and name == @rules[rule].name }
       })
       and every rule in 0..@rules.size {
-        if ranking.wins_at(@regions, rule, point) { names.has(@rules[rule].name) }
+        if @wins_at(rule, point) { names.has(@rules[rule].name) }
       }
     :ambiguous(candidates) => @is_ambiguous_at(point)
       and (every candidate in candidates {
-        any rule in 0..@rules.size {
-          ranking.wins_at(@regions, rule, point) and @is_from(candidate, rule)
-        }
+        any rule in 0..@rules.size { @wins_at(rule, point) and @is_from(candidate, rule) }
       })
       and every rule in 0..@rules.size {
-        if ranking.wins_at(@regions, rule, point) {
+        if @wins_at(rule, point) {
           any candidate in candidates { @is_from(candidate, rule) }
         }
       }

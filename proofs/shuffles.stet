@@ -6,6 +6,7 @@ part of specificity
 internal proof fn same_rules_make_same_setting(a: Setting<Int>, b: Setting<Int>) {
   require is_permutation(a.rules, b.rules)
   require identical(a.dimensions, b.dimensions) and identical(a.are_equal, b.are_equal)
+  require identical(a.precedence, b.precedence)
   claim identical(a, b)
 
   permutation_sorted(a.rules, b.rules, (x, y) => x.name < y.name)

@@ -3,8 +3,14 @@
 import specificity
 import ./model { Equality, World, random_world }
 
-test "lookups give the model's answers" (seed: u64, equality: Equality) {
+// The test that calls this runs once with no precedence, and once with one.
+fn each_world(seed: u64, equality: Equality) -> World {
   world = random_world(seed, equality)
+  if each(false, true) { world.with_random_precedence(~seed) } else { world }
+}
+
+test "lookups give the model's answers" (seed: u64, equality: Equality) {
+  world = each_world(seed, equality)
   setting = world.setting()
   for (context, winners) in world.winners() {
     expect setting.lookup(context) == world.answer(winners)
@@ -13,11 +19,32 @@ test "lookups give the model's answers" (seed: u64, equality: Equality) {
 }
 
 test "shuffling the rules changes nothing" (seed: u64, shuffle_seed: u64, equality: Equality) {
-  world = random_world(seed, equality)
+  world = each_world(seed, equality)
   setting = world.setting()
   shuffled = world.shuffled(shuffle_seed).setting()
   expect shuffled.audit() == setting.audit()
   for context in world.contexts() { expect shuffled.lookup(context) == setting.lookup(context) }
+}
+
+test "a precedence only chooses among the most specific matches" (seed: u64, equality: Equality) {
+  world = random_world(seed, equality)
+  plain = world.setting()
+  ranked = world.with_random_precedence(~seed).setting()
+  for context in world.contexts() {
+    before = plain.lookup(context)
+    after = ranked.lookup(context)
+    expect names_in(after).all(name => names_in(before).has(name))
+    expect names_in(after).is_empty() == names_in(before).is_empty()
+    if before is :found(_, _) { expect after is :found(_, _) }
+  }
+}
+
+fn names_in(answer: specificity.Answer<Int>) -> List<Text> {
+  match answer {
+    :found(_, names) => names
+    :no_match => []
+    :ambiguous(candidates) => candidates.map(candidate => candidate.rule)
+  }
 }
 
 fn check_audit(world: World) {
@@ -37,7 +64,7 @@ test "an audit reports the model's pairs, with contexts that show them" (
   seed: u64,
   equality: Equality,
 ) {
-  check_audit(random_world(seed, equality))
+  check_audit(each_world(seed, equality))
 }
 
 test "an audit is right for every three rules over two small dimensions" {
@@ -47,11 +74,12 @@ test "an audit is right for every three rules over two small dimensions" {
     for y in subsets { shapes.push([("x", x), ("y", y)]) }
   }
 
+  precedence = each<List<Text>>([], ["x"], ["y", "x"])
   for number in 0..shapes.size.pow(3) {
     rules = List.filled_by(3, at => {
       specificity.Rule { name: "{at}", when: shapes[number / 16.pow(at) % 16], value: at % 2 }
     })
 
-    check_audit(World { dimensions: shapes[15], rules, equality: :exact })
+    check_audit(World { dimensions: shapes[15], rules, equality: :exact, precedence })
   }
 }

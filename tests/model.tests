@@ -1,5 +1,5 @@
-// A slow model, written from the spec's words. It lists every context, and shares no code with the
-// package.
+// A slow model, written from the words of the spec and its tickets. It lists every context, and
+// shares no code with the package.
 
 import random
 import specificity { Answer, Candidate, Context, Dimensions, Rule, Setting, Subset }
@@ -7,7 +7,12 @@ import specificity { Answer, Candidate, Context, Dimensions, Rule, Setting, Subs
 // Only the first is an equivalence.
 pub type Equality = exact | within_one | at_most | nothing_equal
 
-pub data World { dimensions: List<Subset>, rules: List<Rule<Int>>, equality: Equality }
+pub data World {
+  dimensions: List<Subset>,
+  rules: List<Rule<Int>>,
+  equality: Equality,
+  precedence: List<Text> = [],
+}
 
 fn are_equal(a: Int, b: Int, equality: Equality) -> Bool {
   match equality {
@@ -19,7 +24,8 @@ fn are_equal(a: Int, b: Int, equality: Equality) -> Bool {
 }
 
 pub fn World.setting(self) -> Setting<Int> {
-  Setting(Dimensions(@dimensions), @rules, are_equal(_, _, @equality))
+  plain = Setting(Dimensions(@dimensions), @rules, are_equal(_, _, @equality))
+  if @precedence.is_empty() { plain } else { plain.with_precedence(@precedence) }
 }
 
 pub fn World.contexts(self) -> List<Context> {
@@ -40,21 +46,39 @@ pub fn World.disagree(self, a: Rule<Int>, b: Rule<Int>) -> Bool {
     and not (are_equal(a.value, b.value, @equality) and are_equal(b.value, a.value, @equality))
 }
 
-// Returns each context with its most specific matches, in order of name.
+// Returns each context with its winners, in order of name.
 pub fn World.winners(self) -> List<(Context, List<Rule<Int>>)> {
   contexts = @contexts()
   matched = Map.of(@rules, rule => (rule.name, Set.of(contexts.filter(c => matches(rule, c)))))
   contexts.map(context => {
     matching = @rules.filter(rule => matches(rule, context)).sorted_by(rule => rule.name)
-    winners = matching.filter(rule => {
-      not matching.any(other => is_strict_subset(matched[other.name], matched[rule.name]))
-    })
+    winners = matching.filter(rule => { not matching.any(other => @beats(other, rule, matched)) })
 
     (context, winners)
   })
 }
 
-fn is_strict_subset(a: Set<Context>, b: Set<Context>) -> Bool { a.size < b.size and b.has_all(a) }
+// `matched` has the contexts that each rule matches, by its name.
+fn World.beats(self, a: Rule<Int>, b: Rule<Int>, matched: Map<Text, Set<Context>>) -> Bool {
+  if is_strict_subset(matched[a.name], matched[b.name]) { return true }
+  if is_strict_subset(matched[b.name], matched[a.name]) { return false }
+  dimension = @first_difference(a, b) else return false
+  is_strict_subset(@allowed(a, dimension), @allowed(b, dimension))
+}
+
+fn World.first_difference(self, a: Rule<Int>, b: Rule<Int>) -> Text? {
+  @precedence.first_where(dimension => @allowed(a, dimension) != @allowed(b, dimension))
+}
+
+// A rule that doesn't mention a dimension allows all of its values.
+fn World.allowed(self, rule: Rule<Int>, dimension: Str) -> Set<Text> {
+  subset = (rule.when + @dimensions).first_where(each => each.0 == dimension)
+  Set.of((subset else panic("{dimension} isn't declared")).1)
+}
+
+fn is_strict_subset<Item: Key>(a: Set<Item>, b: Set<Item>) -> Bool {
+  a.size < b.size and b.has_all(a)
+}
 
 pub fn World.answer(self, winners: [Rule<Int>]) -> Answer<Int> {
   if winners.is_empty() {
@@ -103,6 +127,14 @@ pub fn random_world(seed: u64, equality: Equality) -> World {
   }
 
   World { dimensions, rules, equality }
+}
+
+// Returns this world with some or all of its dimensions as the precedence, in a random order.
+pub fn World.with_random_precedence(self, seed: u64) -> World {
+  var rng = random.new(seed), precedence = @dimensions.map(((name, _)) => name)
+  rng.shuffle(edit precedence)
+  precedence.truncate(1 + rng.below(4))
+  World { ..self, precedence }
 }
 
 pub fn World.shuffled(self, seed: u64) -> World {

@@ -1,0 +1,50 @@
+// The limits of a service that has regions, tiers and tenants, for tests of a precedence.
+
+import specificity { Context, Dimensions, Rule, Setting, Subset, equal }
+
+pub fn rule(name: Str, value: Int, when: [Subset]) -> Rule<Int> { Rule { name, when, value } }
+
+pub fn usual_rules() -> List<Rule<Int>> {
+  [
+    rule("default", 60, []),
+    rule("pro", 600, [("tier", ["pro"])]),
+    rule("europe", 30, [("region", ["eu", "uk"])]),
+    rule("acme", 5000, [("tenant", ["acme"])]),
+  ]
+}
+
+pub fn eu_pro() -> Rule<Int> { rule("eu-pro", 300, [("region", ["eu"]), ("tier", ["pro"])]) }
+
+// Their tiers differ, but neither has a subset of the other's.
+pub fn paid_and_small() -> List<Rule<Int>> {
+  [
+    rule("paid", 1, [("tier", ["pro", "ent"])]),
+    rule("small", 2, [("tier", ["free", "pro"]), ("region", ["eu"])]),
+  ]
+}
+
+// One lists all of the tenants, and the other doesn't mention them.
+pub fn pro_and_anyone() -> List<Rule<Int>> {
+  [
+    rule("pro", 600, [("tier", ["pro"])]),
+    rule("anyone", 600, [("tenant", ["acme", "bolt", "core"]), ("region", ["eu"])]),
+  ]
+}
+
+pub fn limit_of(rules: [Rule<Int>], tenants: [Text] = ["acme", "bolt", "core"]) -> Setting<Int> {
+  dimensions = Dimensions([
+    ("region", ["us", "eu", "uk"]),
+    ("tier", ["free", "pro", "ent"]),
+    ("tenant", tenants),
+  ])
+
+  Setting(dimensions, rules, equal)
+}
+
+pub fn context(region: Str, tier: Str, tenant: Str) -> Context {
+  [("region", region), ("tier", tier), ("tenant", tenant)]
+}
+
+pub fn reported_pairs(limit: Setting<Int>) -> List<(Text, Text)> {
+  limit.audit().map(conflict => (conflict.first.rule, conflict.second.rule))
+}
