@@ -181,6 +181,13 @@ pub fn Dimensions.new(declared: [Subset]) -> Dimensions fails DimensionError {
 
 internal fn Dimensions.count(self) -> Size { @names.size }
 
+internal fn Dimensions.name_of(self, dimension: Size) -> Text {
+  require dimension < @count()
+  claim @is_named(dimension, result)
+
+  @names.key_at(dimension)
+}
+
 // Returns the points that meet all the conditions. A dimension with no condition allows any value.
 internal fn Dimensions.region_of(self, conditions: [Subset]) -> Region fails NameError {
   claim succeeds == @accepts_conditions(conditions)

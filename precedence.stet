@@ -15,6 +15,16 @@ pub spec fn beats(a: Region, b: Region, precedence: [Size]) -> Bool {
       and any place in 0..precedence.size { is_ahead_at(a, b, precedence, place) })
 }
 
+// The advantage is that a is more specific if it is, and otherwise the dimension that decides.
+pub spec fn is_reason(a: Region, b: Region, precedence: [Size], reason: Advantage) -> Bool {
+  match reason {
+    :more_specific => a.is_strict_subset_of(b)
+    :dimension(dimension) => not a.is_strict_subset_of(b) and any place in 0..precedence.size {
+      precedence[place] == dimension and is_ahead_at(a, b, precedence, place)
+    }
+  }
+}
+
 // The two first differ at this place in the precedence, and a allows a strict subset there.
 pub spec fn is_ahead_at(a: Region, b: Region, precedence: [Size], place: Int) -> Bool {
   0 <= place < precedence.size
@@ -40,6 +50,11 @@ pub fn advantage(a: Region, b: Region, precedence: [Size]) -> Advantage? {
   require a.allowed.size == b.allowed.size
   require precedence.all(dimension => dimension < a.allowed.size)
   claim if a.is_inhabited() and b.is_inhabited() { (result is not none) == beats(a, b, precedence) }
+  claim if a.is_inhabited() and b.is_inhabited() and result is some(reason) {
+    is_reason(a, b, precedence, reason)
+  }
+
+  claim if result is some(:dimension(dimension)) { dimension < a.allowed.size }
 
   if a.is_narrower_than(b) { return :more_specific }
 

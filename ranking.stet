@@ -3,15 +3,36 @@
 
 import bitset { BitSet }
 import ./index { Index }
-import ./precedence { advantage, beats }
+import ./precedence { Advantage, advantage, beats, is_reason }
 import ./region { Point, Region, have_dimensions }
 import ./search
+
+// A rule that matches but doesn't win, the first winner that beats it, and why that does.
+pub data Defeat { loser: Size, winner: Size, reason: Advantage }
 
 // The rule matches the point, and no rule that matches it beats the rule.
 pub spec fn wins_at(regions: [Region], precedence: [Size], rule: Int, point: [Size]) -> Bool {
   0 <= rule < regions.size and regions[rule].has_point(point) and every other in 0..regions.size {
     not (regions[other].has_point(point) and beats(regions[other], regions[rule], precedence))
   }
+}
+
+pub spec fn loses_at(regions: [Region], precedence: [Size], rule: Int, point: [Size]) -> Bool {
+  0 <= rule < regions.size
+    and regions[rule].has_point(point)
+    and not wins_at(regions, precedence, rule, point)
+}
+
+// All that the defeat says is so at the point.
+pub spec fn Defeat.holds_at(self, regions: [Region], precedence: [Size], point: [Size]) -> Bool {
+  loses_at(regions, precedence, @loser, point)
+    and wins_at(regions, precedence, @winner, point)
+    and beats(regions[@winner], regions[@loser], precedence)
+    and is_reason(regions[@winner], regions[@loser], precedence, @reason)
+    and every earlier in 0..@winner {
+      not (wins_at(regions, precedence, earlier, point)
+        and beats(regions[earlier], regions[@loser], precedence))
+    }
 }
 
 pub spec fn is_ascending(rules: [Size]) -> Bool {
@@ -81,6 +102,40 @@ pub fn winners(regions: [Region], precedence: [Size], point: Point) -> List<Size
   matching.filter(rule => {
     matching.all(other => advantage(regions[other], regions[rule], precedence) is none)
   })
+}
+
+// Returns the defeat of each rule that matches the point and isn't a winner, in order.
+pub fn defeats(regions: [Region], precedence: [Size], point: Point) -> List<Defeat> {
+  require regions.all(region => region.allowed.size == point.size)
+  require precedence.all(dimension => dimension < point.size)
+  claim result.all(defeat => defeat.loser < regions.size and defeat.winner < regions.size)
+  claim result.all(defeat => defeat.reason is not :dimension(dimension) or dimension < point.size)
+  claim every defeat in result { defeat.holds_at(regions, precedence, point) }
+  claim every rule in 0..regions.size {
+    if loses_at(regions, precedence, rule, point) {
+      any defeat in result { defeat.loser == rule }
+    }
+  }
+
+  claim every later in 0..result.size {
+    every earlier in 0..later { result[earlier].loser < result[later].loser }
+  }
+
+  claim before advantage(a, b, _) { a.has_point(point) and b.has_point(point) }
+
+  // Beating is transitive, so a rule that any match beats is beaten by one of the winners too.
+  winning = winners(regions, precedence, point)
+  var found = List<Defeat>()
+  for loser, region in regions {
+    if not region.contains(point) { continue }
+    for winner in winning {
+      reason = advantage(regions[winner], region, precedence) else continue
+      found.push(Defeat { loser, winner, reason })
+      break
+    }
+  }
+
+  found
 }
 
 // Returns, for each rule, the rules that beat it. An audit works this out once for all pairs.

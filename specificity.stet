@@ -14,7 +14,7 @@ part proofs/shuffles
 import ./dimensions as naming
 import ./index { Index }
 import ./precedence { Precedence }
-import ./ranking
+import ./ranking { Defeat }
 import ./region { Point, Region }
 
 // Your dimensions, each with its values. Any number of settings can use the same ones.
@@ -53,6 +53,26 @@ pub type Answer<Value: Owned> =
   | found(Value, List<Text>)
   | no_match
   | ambiguous(List<Candidate<Value>>)
+
+// Why a winner beats a rule: it's more specific, or else this dimension of the precedence decided.
+pub type Reason = more_specific | dimension(Text)
+
+// A rule that matches but isn't a winner, its value, and the first winner by name that beats it.
+pub data Loser<Value: Owned> { rule: Text, value: Value, winner: Text, reason: Reason }
+
+Loser<Value: Owned + Shown> is Shown {
+  fn text(self) -> Text {
+    why = match @reason {
+      :more_specific => "which is more specific"
+      :dimension(name) => "which is narrower in {name}, and {name} takes precedence"
+    }
+
+    "\"{@rule}\" would give {@value} but loses to \"{@winner}\", {why}"
+  }
+}
+
+// A lookup's answer, and every other rule that matches, in order of name.
+pub data Explanation<Value: Owned> { answer: Answer<Value>, losers: List<Loser<Value>> }
 
 // Two rules that disagree, and a context in which both are winners. The first is the one whose name
 // comes first.
@@ -188,6 +208,34 @@ fn Setting.answer_at(self, point: Point) -> Answer<Value> {
   }
 
   :found(@rules[winners[0]].value, winners.map(rule => @rules[rule].name))
+}
+
+// Looks a context up, and says why each rule that matches it but isn't a winner has lost.
+pub fn Setting.explain(self, context: Context) -> Explanation<Value> fails NameError {
+  claim succeeds == @dimensions.accepts_context(context)
+  claim if succeeds {
+    every point: Point {
+      if @dimensions.spells(context, point) { @are_losers_at(result.losers, point) }
+    }
+  }
+
+  point = @dimensions.point_of(context)
+  losers = ranking.defeats(@regions, @precedence, point).map(defeat => @loser(defeat))
+  Explanation { answer: @answer_at(point), losers }
+}
+
+fn Setting.loser(self, defeat: Defeat) -> Loser<Value> {
+  require defeat.loser < @rules.size and defeat.winner < @rules.size
+  require defeat.reason is not :dimension(dimension) or dimension < @dimensions.count()
+  claim @tells_of(result, defeat)
+
+  reason: Reason = match defeat.reason {
+    :more_specific => :more_specific
+    :dimension(dimension) => :dimension(@dimensions.name_of(dimension))
+  }
+
+  beaten = @rules[defeat.loser]
+  Loser { rule: beaten.name, value: beaten.value, winner: @rules[defeat.winner].name, reason }
 }
 
 // Returns each pair of rules that makes some lookup ambiguous, once and in order of their names. It
@@ -343,6 +391,36 @@ spec fn Setting.goes_by_name(self, answer: Answer<Value>) -> Bool {
       every earlier in 0..later { candidates[earlier].rule < candidates[later].rule }
     }
   }
+}
+
+// The loser is the defeat, written with names.
+spec fn Setting.tells_of(self, loser: Loser<Value>, defeat: Defeat) -> Bool {
+  defeat.loser < @rules.size
+    and defeat.winner < @rules.size
+    and loser.rule == @rules[defeat.loser].name
+    and identical(loser.value, @rules[defeat.loser].value)
+    and loser.winner == @rules[defeat.winner].name
+    and match defeat.reason {
+      :more_specific => loser.reason is :more_specific
+      :dimension(number) => loser.reason is :dimension(name) and @dimensions.is_named(number, name)
+    }
+}
+
+// These are the rules that match the point and don't win, in order of name, and each is told truly.
+spec fn Setting.are_losers_at(self, losers: [Loser<Value>], point: [Size]) -> Bool {
+  (every loser in losers {
+    any defeat: Defeat {
+      @tells_of(loser, defeat) and defeat.holds_at(@regions, @precedence, point)
+    }
+  })
+    and (every rule in 0..@rules.size {
+      if ranking.loses_at(@regions, @precedence, rule, point) {
+        any loser in losers { loser.rule == @rules[rule].name }
+      }
+    })
+    and every later in 0..losers.size {
+      every earlier in 0..later { losers[earlier].rule < losers[later].rule }
+    }
 }
 
 // The conflict's two rules clash in the context that it gives.

@@ -18,12 +18,25 @@ test "lookups give the model's answers" (seed: u64, equality: Equality) {
   }
 }
 
+test "explanations give the model's answers and losers" (seed: u64, equality: Equality) {
+  world = each_world(seed, equality)
+  setting = world.setting()
+  for (context, winners) in world.winners() {
+    explanation = setting.explain(context)
+    expect explanation.answer == world.answer(winners)
+    expect explanation.losers == world.losers(context, winners)
+  }
+}
+
 test "shuffling the rules changes nothing" (seed: u64, shuffle_seed: u64, equality: Equality) {
   world = each_world(seed, equality)
   setting = world.setting()
   shuffled = world.shuffled(shuffle_seed).setting()
   expect shuffled.audit() == setting.audit()
-  for context in world.contexts() { expect shuffled.lookup(context) == setting.lookup(context) }
+  for context in world.contexts() {
+    expect shuffled.lookup(context) == setting.lookup(context)
+    expect shuffled.explain(context) == setting.explain(context)
+  }
 }
 
 test "a precedence only chooses among the most specific matches" (seed: u64, equality: Equality) {

@@ -2,7 +2,7 @@
 // shares no code with the package.
 
 import random
-import specificity { Answer, Candidate, Context, Dimensions, Rule, Setting, Subset }
+import specificity { Answer, Candidate, Context, Dimensions, Loser, Reason, Rule, Setting, Subset }
 
 // Only the first is an equivalence.
 pub type Equality = exact | within_one | at_most | nothing_equal
@@ -48,9 +48,8 @@ pub fn World.disagree(self, a: Rule<Int>, b: Rule<Int>) -> Bool {
 
 // Returns each context with its winners, in order of name.
 pub fn World.winners(self) -> List<(Context, List<Rule<Int>>)> {
-  contexts = @contexts()
-  matched = Map.of(@rules, rule => (rule.name, Set.of(contexts.filter(c => matches(rule, c)))))
-  contexts.map(context => {
+  matched = @matched()
+  @contexts().map(context => {
     matching = @rules.filter(rule => matches(rule, context)).sorted_by(rule => rule.name)
     winners = matching.filter(rule => { not matching.any(other => @beats(other, rule, matched)) })
 
@@ -58,7 +57,29 @@ pub fn World.winners(self) -> List<(Context, List<Rule<Int>>)> {
   })
 }
 
-// `matched` has the contexts that each rule matches, by its name.
+// Returns the rules that match the context and aren't among its winners, in order of name.
+pub fn World.losers(self, context: Context, winners: [Rule<Int>]) -> List<Loser<Int>> {
+  matched = @matched()
+  beaten = @rules.filter(rule => matches(rule, context) and not winners.has(rule))
+  beaten.sorted_by(rule => rule.name).map(rule => {
+    winner = winners.first_where(other => @beats(other, rule, matched))
+      else panic("no winner beats {rule.name}")
+    reason: Reason = if is_strict_subset(matched[winner.name], matched[rule.name]) {
+      :more_specific
+    } else {
+      :dimension(@first_difference(winner, rule) else panic("no dimension decided"))
+    }
+
+    Loser { rule: rule.name, value: rule.value, winner: winner.name, reason }
+  })
+}
+
+// Returns the contexts that each rule matches, by its name.
+fn World.matched(self) -> Map<Text, Set<Context>> {
+  contexts = @contexts()
+  Map.of(@rules, rule => (rule.name, Set.of(contexts.filter(c => matches(rule, c)))))
+}
+
 fn World.beats(self, a: Rule<Int>, b: Rule<Int>, matched: Map<Text, Set<Context>>) -> Bool {
   if is_strict_subset(matched[a.name], matched[b.name]) { return true }
   if is_strict_subset(matched[b.name], matched[a.name]) { return false }

@@ -78,6 +78,9 @@ test "a context is refused for a mistake that it really has" {
   if mistakes.is_empty() {
     expect setting.lookup(context) == :found(1, ["default"])
   } else {
-    expect setting.lookup(context) fails mistake and mistakes.has(mistake)
+    expect setting.lookup(context) fails mistake
+      and mistakes.has(mistake)
+      and setting.explain(context) fails same
+      and same == mistake
   }
 }
