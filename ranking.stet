@@ -204,6 +204,17 @@ pub fn tied_point(
   search.uncovered_point(overlap, index.regions, overriding.list())
 }
 
+// Whether the rule is a winner anywhere, which is at a point of its region that's in none that
+// beats it.
+pub fn ever_wins(index: Index, precedence: [Size], rule: Size) -> Bool {
+  require rule < index.regions.size
+  require precedence.all(dimension => dimension < index.dimension_count())
+  claim result == any point: Point { wins_at(index.regions, precedence, rule, point) }
+
+  stronger = rules_that_beat(index, precedence, rule).list()
+  search.uncovered_point(index.regions[rule], index.regions, stronger) is not none
+}
+
 // If any rule matches, one of those that match isn't beaten, as beating has no cycles.
 proof fn some_rule_wins(regions: [Region], precedence: [Size], point: [Size]) {
   decreases regions.size

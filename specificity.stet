@@ -282,6 +282,31 @@ pub fn Setting.audit(self) -> List<Conflict<Value>> {
   conflicts
 }
 
+// Returns the names of the rules that are a winner in no context, in order. A winner in an
+// ambiguous context counts. Like an audit, it can take time that's exponential in the number of
+// dimensions.
+pub fn Setting.never_winning(self) -> List<Text> {
+  claim every name in result {
+    any rule in @rules { rule.name == name }
+  }
+
+  claim every rule in 0..@rules.size {
+    result.has(@rules[rule].name) == every point: Point { not @wins_at(rule, point) }
+  }
+
+  claim every later in 0..result.size {
+    every earlier in 0..later { result[earlier] < result[later] }
+  }
+
+  index = Index(@regions, @dimensions.count())
+  var names = List<Text>()
+  for rule in 0..@rules.size {
+    if not ranking.ever_wins(index, @precedence, rule) { names.push(@rules[rule].name) }
+  }
+
+  names
+}
+
 // It asks both ways round, so that a lopsided function can't make the rules' names matter.
 fn Setting.disagree(self, a: Size, b: Size) -> Bool {
   require a < @rules.size and b < @rules.size

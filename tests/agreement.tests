@@ -33,6 +33,7 @@ test "shuffling the rules changes nothing" (seed: u64, shuffle_seed: u64, equali
   setting = world.setting()
   shuffled = world.shuffled(shuffle_seed).setting()
   expect shuffled.audit() == setting.audit()
+  expect shuffled.never_winning() == setting.never_winning()
   for context in world.contexts() {
     expect shuffled.lookup(context) == setting.lookup(context)
     expect shuffled.explain(context) == setting.explain(context)
@@ -50,6 +51,18 @@ test "a precedence only chooses among the most specific matches" (seed: u64, equ
     expect names_in(after).is_empty() == names_in(before).is_empty()
     if before is :found(_, _) { expect after is :found(_, _) }
   }
+}
+
+test "the rules that never win are the model's, which no lookup names" (
+  seed: u64,
+  equality: Equality,
+) {
+  world = each_world(seed, equality)
+  setting = world.setting()
+  silent = setting.never_winning()
+  expect silent == world.never_winning()
+  named = world.contexts().flat_map(context => names_in(setting.lookup(context)))
+  for rule in world.rules { expect silent.has(rule.name) != named.has(rule.name) }
 }
 
 fn names_in(answer: specificity.Answer<Int>) -> List<Text> {

@@ -125,6 +125,11 @@ pub fn World.conflicting_pairs(self) -> List<(Text, Text)> {
   pairs.keys().sorted()
 }
 
+pub fn World.never_winning(self) -> List<Text> {
+  winning = @winners().flat_map(((_, winners)) => winners)
+  @rules.filter(rule => not winning.has(rule)).map(rule => rule.name).sorted()
+}
+
 // Returns up to 14 rules over up to four dimensions. Many rules narrow an earlier one, since
 // independent rules would seldom override each other.
 pub fn random_world(seed: u64, equality: Equality) -> World {
