@@ -8,6 +8,10 @@ import ./region { Point, Region, have_dimensions }
 // than this isn't used to narrow the rules down. That only affects the time.
 const most_values = 16
 
+// A large dimension raises that limit to one in this many of its values, or else thousands of rules
+// could be too broad to index and yet not overlap.
+const values_per_listed = 64
+
 pub type Index { pub readonly regions: [Region], columns: List<Column> }
   claim have_dimensions(@regions, @columns.size)
   claim every dimension in 0..@columns.size {
@@ -17,7 +21,7 @@ pub type Index { pub readonly regions: [Region], columns: List<Column> }
   }
 
 // For one dimension, the rules that allow each value. One that allows too many is just `broad`.
-data Column { broad: BitSet, by_value: Map<Size, BitSet> }
+data Column { limit: Size, broad: BitSet, by_value: Map<Size, BitSet> }
 
 spec fn Column.lists(self, rule: Int, values: BitSet) -> Bool {
   every value: Size {
@@ -43,7 +47,9 @@ fn column_of(regions: [Region], dimension: Size) -> Column {
   proved require every region in regions { dimension < region.allowed.size }
   claim every rule in 0..regions.size { result.lists(rule, regions[rule].allowed[dimension]) }
 
-  var column = Column { broad: BitSet.new(), by_value: Map() }
+  highest = regions.filter_map(region => region.allowed[dimension].last()).max() else 0
+  limit = max(most_values, highest / values_per_listed)
+  var column = Column { limit, broad: BitSet.new(), by_value: Map() }
   for rule, region in regions { column.add(rule, region.allowed[dimension]) }
   column
 }
@@ -56,7 +62,7 @@ fn Column.add(edit self, rule: Size, values: BitSet) {
     }
   }
 
-  if values.count() > most_values {
+  if values.count() > @limit {
     @broad.add(rule)
   } else {
     listed = values.list()
@@ -89,7 +95,7 @@ pub fn Index.near(self, region: Region) -> BitSet {
   var near = BitSet.new().complement(@regions.size)
   for dimension, column in @columns {
     values = region.allowed[dimension]
-    if values.count() <= most_values { near.retain_all(column.under_any(values)) }
+    if values.count() <= column.limit { near.retain_all(column.under_any(values)) }
   }
 
   near

@@ -24,3 +24,13 @@ test "a rule that allows many values is near every rule, unless another dimensio
   expect index.near(regions[0]).list() == [0, 1, 3]
   expect index.near(regions[1]).list() == [0, 1]
 }
+
+test "in a large dimension, a rule may allow more values and still be told apart" {
+  size = most_values + 1
+  regions = List.filled_by(values_per_listed + 1, group => {
+    region_of([List.filled_by(size, at => Size(group * size + at))])
+  })
+
+  index = Index(regions, 1)
+  for rule, region in regions { expect index.near(region).list() == [rule] }
+}

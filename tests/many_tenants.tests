@@ -1,0 +1,38 @@
+// Thousands of rules, of which few overlap, under a precedence. Each test takes a moment, and would
+// run out of time if a call compared each rule with every other, or listed contexts.
+
+import specificity { Rule }
+import ./service { context, limit_of, rule, usual_rules }
+
+fn tenants(count: Size) -> List<Text> { List.filled_by(count, number => "t{number}") }
+
+fn shared_rules() -> List<Rule<Int>> { usual_rules().filter(each => each.name != "acme") }
+
+test "a rule for each of 20,000 tenants silences the others, unless one tenant has none" {
+  all = tenants(20_000)
+  is_complete = each(true, false)
+  var rules = shared_rules()
+  for at, tenant in all {
+    if is_complete or tenant != "t19999" {
+      rules.push(rule(tenant, 1000 + at, [("tenant", [tenant])]))
+    }
+  }
+
+  limit = limit_of(rules, all).with_precedence(["tenant", "tier", "region"])
+  expect limit.audit().is_empty()
+  expect limit.never_winning() == if is_complete { ["default", "europe", "pro"] } else { [] }
+  expect limit.explain(context("eu", "pro", "t7")).losers.map(loser => (loser.rule, loser.winner))
+    == [("default", "t7"), ("europe", "t7"), ("pro", "t7")]
+}
+
+test "5,000 rules for 20 tenants each aren't compared with one another" {
+  all = tenants(100_000)
+  var rules = shared_rules()
+  for group in 0..5000 {
+    rules.push(rule("group {group}", group, [("tenant", all[20 * group..20 * group + 20])]))
+  }
+
+  limit = limit_of(rules, all).with_precedence(["tenant"])
+  expect limit.audit().is_empty()
+  expect limit.never_winning() == ["default", "europe", "pro"]
+}
