@@ -201,7 +201,14 @@ pub fn tied_point(
   var overriding = copy stronger[a]
   overriding.add_all(stronger[b])
   overriding.retain_all(index.near(overlap))
-  search.uncovered_point(overlap, index.regions, overriding.list())
+
+  // Parting could change the examples that a setting with no precedence has always been given.
+  search.uncovered_point(
+    overlap,
+    index.regions,
+    overriding.list(),
+    may_part: not precedence.is_empty(),
+  )
 }
 
 // Whether the rule is a winner anywhere, which is at a point of its region that's in none that
@@ -212,7 +219,7 @@ pub fn ever_wins(index: Index, precedence: [Size], rule: Size) -> Bool {
   claim result == any point: Point { wins_at(index.regions, precedence, rule, point) }
 
   stronger = rules_that_beat(index, precedence, rule).list()
-  search.uncovered_point(index.regions[rule], index.regions, stronger) is not none
+  search.uncovered_point(index.regions[rule], index.regions, stronger, may_part: true) is not none
 }
 
 // If any rule matches, one of those that match isn't beaten, as beating has no cycles.

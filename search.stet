@@ -6,9 +6,14 @@
 //
 // It splits first on the dimensions that have led to dead ends. Otherwise, if a few covers leave no
 // point, it would find that out again for each combination of the splits that came before them.
+//
+// That isn't enough if thousands of covers each have a tenant of their own, and differ in their
+// other dimensions, since each combination of those is a dead end. So the caller may have it part
+// such covers first. That can change which point is found.
 
 part proofs/search_ends
 
+import bitset { BitSet }
 import ./region { Point, Region, have_dimensions }
 
 // A piece of the region that's still to be searched, and the covers that may reach into it. A cover
@@ -52,7 +57,12 @@ spec fn is_partly_in_each(region: Region, regions: [Region], covers: [Size]) -> 
 }
 
 // Returns a point of `region` that's outside `regions[cover]` for every cover, if there is one.
-pub fn uncovered_point(take region: Region, regions: [Region], take covers: List<Size>) -> Point? {
+pub fn uncovered_point(
+  take region: Region,
+  regions: [Region],
+  take covers: List<Size>,
+  may_part: Bool,
+) -> Point? {
   proved require have_dimensions(regions, region.allowed.size)
   proved require every cover in covers { cover < regions.size }
   claim if result is some(point) {
@@ -82,6 +92,12 @@ pub fn uncovered_point(take region: Region, regions: [Region], take covers: List
 
     if piece.covers.is_empty() {
       if piece.region.first_point() is some(point) { return point }
+    } else if may_part and parted(piece, regions) is some((dimension, inside, outside)) {
+      // The last few covers are too few to part, so this steers their splits to the same dimension.
+      dead_ends[dimension] += 1.0
+      last_split = dimension
+      pending.push(outside)
+      pending.push(inside)
     } else {
       (cover, dimension) = choose_split(piece, regions, dead_ends)
       last_split = dimension
@@ -186,6 +202,63 @@ fn split(piece: Piece, regions: [Region], cover: Size, dimension: Size) -> (Piec
   is_inside_smaller =
     inside.region.allowed[dimension].count() < outside.region.allowed[dimension].count()
   if is_inside_smaller { (outside, inside) } else { (inside, outside) }
+}
+
+// Splits a piece so that most of its covers reach into only one half, if some dimension allows
+// that. It returns the dimension, and then the halves.
+fn parted(piece: Piece, regions: [Region]) -> (Size, Piece, Piece)? {
+  proved require piece.fits(regions) and is_partly_in_each(piece.region, regions, piece.covers)
+  claim if result is some((dimension, inside, outside)) {
+    dimension < piece.region.allowed.size
+      and inside.fits(regions)
+      and outside.fits(regions)
+      and inside.weight(regions) + outside.weight(regions) < piece.weight(regions)
+      and every point: Point {
+        piece.is_open_at(regions, point)
+          == (inside.is_open_at(regions, point) or outside.is_open_at(regions, point))
+      }
+  }
+
+  for dimension, values in piece.region.allowed {
+    // This rules out most dimensions in one pass.
+    cut = piece.covers.count(cover => not regions[cover].allowed[dimension].has_all(values))
+    if cut <= piece.covers.size / 2 { continue }
+
+    side = half_of_values(piece, regions, dimension)
+    var rest = copy values
+    rest.remove_all(side)
+    only_inside = piece.covers.filter(cover => not regions[cover].allowed[dimension].has_any(rest))
+    only_outside = piece.covers.filter(cover => not regions[cover].allowed[dimension].has_any(side))
+    if only_inside.is_empty() or only_outside.is_empty() { continue }
+    if only_inside.size + only_outside.size <= piece.covers.size / 2 { continue }
+
+    var inside = copy piece, outside = copy piece
+    inside.region.allowed[dimension].retain_all(side)
+    outside.region.allowed[dimension] = rest
+    proof half_is_lighter(inside, piece, regions, only_outside[0], dimension)
+    proof half_is_lighter(outside, piece, regions, only_inside[0], dimension)
+    return (dimension, inside, outside)
+  }
+
+  none
+}
+
+// Gathers the values of whole covers, up to half of those that the piece has in this dimension.
+fn half_of_values(piece: Piece, regions: [Region], dimension: Size) -> BitSet {
+  proved require piece.fits(regions) and dimension < piece.region.allowed.size
+
+  values = piece.region.allowed[dimension]
+  half = values.count() / 2
+  var side = BitSet.new(), size = Size(0)
+  for cover in piece.covers {
+    own = regions[cover].allowed[dimension]
+    if own.count_shared(values) <= half - size {
+      side.add_all(own)
+      size = side.count_shared(values)
+    }
+  }
+
+  side
 }
 
 // Picks a cover that has few ways out, and whose ways out have led to many dead ends. Of those ways

@@ -66,15 +66,19 @@ fn check_audit_among_bystanders(seed: u64) {
   var rules: List<Rule<Int>> = [Rule { name: "a", value: 1 }, Rule { name: "b", value: 2 }]
   for at, when in conditions { rules.push(Rule { name: "{at}", when, value: 3 }) }
 
-  setting = Setting(Dimensions(declared), rules, equal)
-  if has_gap {
-    expect setting.audit() is [conflict]
-      and setting.lookup(conflict.context) == :ambiguous([conflict.first, conflict.second])
-  } else {
-    expect setting.audit().is_empty()
+  plain = Setting(Dimensions(declared), rules, equal)
+  for setting in [plain, plain.with_precedence(declared[..10].map(((name, _)) => name))] {
+    if has_gap {
+      expect setting.audit() is [conflict]
+        and setting.lookup(conflict.context) == :ambiguous([conflict.first, conflict.second])
+    } else {
+      expect setting.audit().is_empty()
+    }
+
+    expect setting.never_winning().has("a") == not has_gap
   }
 }
 
-test "rules that have no bearing on a conflict don't multiply an audit's time" {
+test "rules that have no bearing on a conflict don't multiply a search's time" {
   check_audit_among_bystanders(u64(each(0..40)))
 }

@@ -1,7 +1,7 @@
 // Thousands of rules, of which few overlap, under a precedence. Each test takes a moment, and would
 // run out of time if a call compared each rule with every other, or listed contexts.
 
-import specificity { Rule }
+import specificity { Dimensions, Rule, Setting, Subset, equal }
 import ./service { context, limit_of, rule, usual_rules }
 
 fn tenants(count: Size) -> List<Text> { List.filled_by(count, number => "t{number}") }
@@ -35,4 +35,36 @@ test "5,000 rules for 20 tenants each aren't compared with one another" {
   limit = limit_of(rules, all).with_precedence(["tenant"])
   expect limit.audit().is_empty()
   expect limit.never_winning() == ["default", "europe", "pro"]
+}
+
+// A search that split on the flags before the tenants would try all 2^30 of their combinations.
+test "each tenant may have rules for a flag's two values, among rules that all tenants share" {
+  all = tenants(1000)
+  regions = ["us", "eu", "uk"] + List.filled_by(30, number => "region {number}")
+  var declared: List<Subset> = List.filled_by(30, flag => ("flag {flag}", ["off", "on"]))
+  declared.extend([("region", regions), ("tier", ["free", "pro", "ent"]), ("tenant", all)])
+
+  var rules = shared_rules()
+  for region in regions[3..] {
+    rules.push(rule("free in {region}", 1, [("region", [region]), ("tier", ["free"])]))
+  }
+
+  for at, tenant in all {
+    for state in ["off", "on"] {
+      rules.push(rule("{state} for {tenant}", 2, [
+        ("tenant", [tenant]),
+        ("flag {at % 30}", [state]),
+      ]))
+    }
+  }
+
+  has_gap = each(false, true)
+  if has_gap { rules.retain(each => each.name != "on for t700") }
+  plain = Setting(Dimensions(declared), rules, equal)
+  expect plain.never_winning() == if has_gap { [] } else { ["default"] }
+
+  limit = plain.with_precedence(["tenant"])
+  expect limit.never_winning().size == if has_gap { 0 } else { 33 }
+  expect limit.audit().map(conflict => conflict.context.last())
+    == if has_gap { [("tenant", "t700")] } else { [] }
 }
