@@ -36,6 +36,7 @@ spec fn Column.lists_under(self, rule: Int, value: Size) -> Bool {
 pub fn Index.new(regions: [Region], dimension_count: Size) -> Index {
   proved require have_dimensions(regions, dimension_count)
   claim identical(result.regions, regions)
+  claim result.dimension_count() == dimension_count
 
   columns = List.filled_by(dimension_count, dimension => column_of(regions, dimension))
   Index { regions, columns }

@@ -3,7 +3,7 @@
 
 import bitset { BitSet }
 import ./index { Index }
-import ./precedence { Advantage, advantage, beats, is_reason }
+import ./precedence { Advantage, advantage, beating_is_an_order, beats, is_reason }
 import ./region { Point, Region, have_dimensions }
 import ./search
 
@@ -80,7 +80,7 @@ pub fn winners(regions: [Region], precedence: [Size], point: Point) -> List<Size
 
   claim is_ascending(result)
   claim if any region in regions { region.has_point(point) } { not result.is_empty() } by {
-    some_rule_wins(regions, precedence, point)
+    each_loser_has_a_winner(regions, precedence, point)
   }
 
   // Rules that don't match are never compared, so each costs a lookup only one test.
@@ -124,11 +124,24 @@ pub fn defeats(regions: [Region], precedence: [Size], point: Point) -> List<Defe
   claim before advantage(a, b, _) { a.has_point(point) and b.has_point(point) }
 
   // Beating is transitive, so a rule that any match beats is beaten by one of the winners too.
+  proof each_loser_has_a_winner(regions, precedence, point)
   winning = winners(regions, precedence, point)
   var found = List<Defeat>()
   for loser, region in regions {
+    invariant every defeat in found {
+      defeat.loser < loser and defeat.holds_at(regions, precedence, point)
+    }
+
+    invariant every done in 0..loser {
+      if loses_at(regions, precedence, done, point) {
+        any defeat in found { defeat.loser == done }
+      }
+    }
+
     if not region.contains(point) { continue }
-    for winner in winning {
+    for at, winner in winning {
+      invariant every earlier in winning[..at] { not beats(regions[earlier], region, precedence) }
+
       reason = advantage(regions[winner], region, precedence) else continue
       found.push(Defeat { loser, winner, reason })
       break
@@ -222,19 +235,43 @@ pub fn ever_wins(index: Index, precedence: [Size], rule: Size) -> Bool {
   search.uncovered_point(index.regions[rule], index.regions, stronger, may_part: true) is not none
 }
 
-// If any rule matches, one of those that match isn't beaten, as beating has no cycles.
-proof fn some_rule_wins(regions: [Region], precedence: [Size], point: [Size]) {
+// If a match beats the rival, a winner does too, since beating is transitive and has no cycles.
+proof fn some_winner_beats(regions: [Region], precedence: [Size], point: [Size], rival: Region) {
   decreases regions.size
-  claim if any region in regions { region.has_point(point) } {
-    any rule in 0..regions.size { wins_at(regions, precedence, rule, point) }
+  require every dimension in precedence { dimension < point.size }
+  require rival.has_point(point)
+  claim if any other in 0..regions.size {
+    regions[other].has_point(point) and beats(regions[other], rival, precedence)
+  } {
+    any rule in 0..regions.size {
+      wins_at(regions, precedence, rule, point) and beats(regions[rule], rival, precedence)
+    }
   }
 
   if regions.is_empty() { return }
   last = regions.size - 1
-  some_rule_wins(regions[..last], precedence, point)
+  some_winner_beats(regions[..last], precedence, point, rival)
+  beating_is_an_order(precedence, point)
   prove every rule in 0..last {
-    if wins_at(regions[..last], precedence, rule, point) {
-      wins_at(regions, precedence, rule, point) or wins_at(regions, precedence, last, point)
+    if wins_at(regions[..last], precedence, rule, point)
+        and not wins_at(regions, precedence, rule, point) {
+      wins_at(regions, precedence, last, point) and beats(regions[last], regions[rule], precedence)
+    }
+  }
+}
+
+proof fn each_loser_has_a_winner(regions: [Region], precedence: [Size], point: [Size]) {
+  require every dimension in precedence { dimension < point.size }
+  claim every loser in 0..regions.size {
+    if loses_at(regions, precedence, loser, point) {
+      any rule in 0..regions.size {
+        wins_at(regions, precedence, rule, point)
+          and beats(regions[rule], regions[loser], precedence)
+      }
+    }
+  } by {
+    if regions[loser].has_point(point) {
+      some_winner_beats(regions, precedence, point, regions[loser])
     }
   }
 }

@@ -91,24 +91,28 @@ fn Region.is_within(self, other: Region) -> Bool {
   claim if result { @is_subset_of(other) }
   claim if @is_inhabited() and @is_subset_of(other) { result }
 
-  // Any allowed value can be swapped into a point of this region, which is then in the other too.
-  prove every point: Point {
-    if @has_point(point) and @is_subset_of(other) {
-      every dimension in 0..@allowed.size {
+  proof subset_is_within(self, other)
+  every dimension in 0..@allowed.size { other.allowed[dimension].has_all(@allowed[dimension]) }
+}
+
+// Any value that a allows can be swapped into one of its points, which is then in b too.
+pub proof fn subset_is_within(a: Region, b: Region) {
+  require a.allowed.size == b.allowed.size
+  claim every point: Point {
+    if a.has_point(point) and a.is_subset_of(b) {
+      every dimension in 0..a.allowed.size {
         every value: Size {
-          if @allowed[dimension].has(value) { other.allowed[dimension].has(value) }
+          if a.allowed[dimension].has(value) { b.allowed[dimension].has(value) }
         }
       }
     }
   } by {
-    prove every dimension in 0..@allowed.size {
+    prove every dimension in 0..a.allowed.size {
       every value: Size {
-        if @allowed[dimension].has(value) { other.allowed[dimension].has(value) }
+        if a.allowed[dimension].has(value) { b.allowed[dimension].has(value) }
       }
     } by {
-      prove @has_point(point.with_item_at(dimension, value))
+      prove a.has_point(point.with_item_at(dimension, value))
     }
   }
-
-  every dimension in 0..@allowed.size { other.allowed[dimension].has_all(@allowed[dimension]) }
 }
