@@ -9,7 +9,7 @@ pub module
 must not panic
 must terminate
 
-part proofs/shuffles
+part proofs/shuffles, proofs/winners
 
 import ./dimensions as naming
 import ./index { Index }
