@@ -32,6 +32,53 @@ fn main() {
 
 To settle a conflict, add a rule for the overlap, as [demo/main.stet](demo/main.stet) does. Build the demo with `stet build demo/main.stet -o tmp/demo`, and run `tmp/demo`.
 
+## A precedence
+
+If many rules overlap, say once which dimensions count for most. Then ask why a rule lost in some context, and which rules can't win in any.
+
+```stet
+import local/specificity { Dimensions, Rule, Setting, equal }
+
+fn main() {
+  dimensions = Dimensions([
+    ("region", ["us", "eu", "uk"]),
+    ("tier", ["free", "pro"]),
+    ("tenant", ["acme", "bolt"]),
+  ])
+
+  rules: List<Rule<Int>> = [
+    Rule { name: "default", value: 60 },
+    Rule { name: "free", when: [("tier", ["free"])], value: 20 },
+    Rule { name: "pro", when: [("tier", ["pro"])], value: 600 },
+    Rule { name: "europe", when: [("region", ["eu", "uk"])], value: 30 },
+    Rule { name: "acme", when: [("tenant", ["acme"])], value: 5000 },
+  ]
+
+  limit = Setting(dimensions, rules, equal).with_precedence(["tenant", "tier"])
+  Console.print("{limit.audit().size} conflicts")
+
+  explanation = limit.explain([("region", "eu"), ("tier", "pro"), ("tenant", "acme")])
+  if explanation.answer is :found(value, names) {
+    Console.print("{value}, by {names.join(" and ")}")
+  }
+
+  for loser in explanation.losers { Console.print("{loser}") }
+  Console.print("These never win: {limit.never_winning().join(", ")}")
+}
+```
+```text
+0 conflicts
+5000, by acme
+"default" would give 60 but loses to "acme", which is more specific
+"europe" would give 30 but loses to "acme", which is narrower in tenant, and tenant takes precedence
+"pro" would give 600 but loses to "acme", which is narrower in tenant, and tenant takes precedence
+These never win: default, europe
+```
+
+A more specific rule always beats a broader one. If neither of two rules is more specific, go down the precedence to the first dimension in which they allow different values. If one allows a strict subset of the other's values there, it beats the other. If not, or if they differ in no listed dimension, neither does. A rule that doesn't mention a dimension allows all of its values.
+
+The *winners* in a context are the matching rules that no matching rule beats. With no precedence, they're the most specific matches. A precedence can silence a rule while the audit stays clean, as it does "europe" here, so check `never_winning` when you audit.
+
 ## The calls
 
 | Call | What it does |
@@ -39,8 +86,11 @@ To settle a conflict, add a rule for the overlap, as [demo/main.stet](demo/main.
 | `Dimensions(declared)` | Declares each dimension with its values. It fails with a `DimensionError` if one is repeated or has no values. |
 | `Rule { name, when, value }` | Gives a value wherever every dimension in `when` is within its subset. The other dimensions may be anything. |
 | `Setting(dimensions, rules, are_equal)` | Holds one setting's rules. It fails with a `RuleError` if two share a name, or if a `when` repeats a dimension or has an undeclared dimension or value. |
-| `setting.lookup(context)` | Returns `:found(value, names)`, `:no_match` or `:ambiguous(candidates)`. Both lists have all the most specific matches, in order of name, and a candidate has a `rule` and its `value`. It fails with a `NameError` unless the context gives each dimension exactly one declared value, and has nothing else. |
-| `setting.audit()` | Returns a `Conflict { first, second, context }` for each pair of rules that disagree somewhere that both are among the most specific matches. Pairs come once each, in order of name. You can pass `context` straight to `lookup`. |
+| `setting.with_precedence(names)` | Returns the setting with these dimensions as its precedence, weightiest first, in place of any that it had. An empty list is the same as none. It fails with a `PrecedenceError`, `:unknown_dimension(name)` or `:repeated_dimension(name)`, for the first entry that's wrong. |
+| `setting.lookup(context)` | Returns `:found(value, names)`, `:no_match` or `:ambiguous(candidates)`. Both lists have all the winners, in order of name, and a candidate has a `rule` and its `value`. It fails with a `NameError` unless the context gives each dimension exactly one declared value, and has nothing else. |
+| `setting.explain(context)` | Returns an `Explanation { answer, losers }`, with the lookup's answer and a `Loser { rule, value, winner, reason }` for each other rule that matches, in order of name. `winner` is the first winner by name that beats it. `reason` is `:more_specific` if that winner is, and otherwise `:dimension(name)`, for the one that decided. A loser prints as a line if its value can be printed. It fails as `lookup` does. |
+| `setting.audit()` | Returns a `Conflict { first, second, context }` for each pair of rules that disagree somewhere that both are winners. Pairs come once each, in order of name. You can pass `context` straight to `lookup`. |
+| `setting.never_winning()` | Returns the names of the rules that are a winner in no context, in order. That includes those that match nothing. A winner in an ambiguous context counts as a winner. |
 
 Make a `Setting` for each of your settings, from the same `Dimensions`. Its values can be of any type that can be copied and holds no borrows. `are_equal` is a named function of yours, or `equal` to use `==`. A setting never changes, so its audit stays true. Contexts that no rule matches aren't conflicts.
 

@@ -7,8 +7,11 @@ program=$(mktemp -d)
 trap 'rm -rf "$program"' EXIT
 cd "$program"
 
-# Prints the code that README.md marks as being in this language.
-block() { awk -v mark="\`\`\`$1" '/^```/ { inside = ($0 == mark); next } inside' "$package/README.md"; }
+# Prints the nth block that README.md marks as being in this language, as in `block stet 2`.
+block() {
+  awk -v mark="\`\`\`$1" -v n="$2" \
+    '/^```/ { inside = ($0 == mark && ++seen == n); next } inside' "$package/README.md"
+}
 
 # A plain build would skip the proofs that a user's release asks of the package.
 release_and_compare() {
@@ -21,17 +24,19 @@ release_and_compare() {
 stet new . tool empty
 stet add "$package" local/specificity
 
-# README.md's example prints what README.md shows.
-block stet > src/main.stet
-block text > expected
-release_and_compare
+# README.md's examples print what README.md shows.
+for example in 1 2; do
+  block stet $example > src/main.stet
+  block text $example > expected
+  release_and_compare
+done
 
 sed 's|^import specificity|import local/specificity|' "$package/tests/other_types/main.stet" > src/main.stet
 cat > expected <<'END'
-found, 0 conflicts
-not found, 1 conflict
-not found, 1 conflict
-found, 0 conflicts
+found, 0 conflicts, 1 beaten, 1 silent
+not found, 1 conflict, 1 beaten, 1 silent
+not found, 1 conflict, 1 beaten, 1 silent
+found, 0 conflicts, 1 beaten, 1 silent
 END
 release_and_compare
 
@@ -73,4 +78,57 @@ cat > expected <<'END'
 600
 the dimension "tier" needs a value
 END
+release_and_compare
+
+# It can also use any precedence, and explain any context.
+cat > src/main.stet <<'END'
+must not panic
+must terminate
+
+import local/specificity { Context, Dimensions, Rule, Setting, equal }
+
+fn print_losers(plain: Setting<Int>, precedence: [Text], context: Context) {
+  limit = plain.with_precedence(precedence) catch e { return Console.print("{e}") }
+  explanation = limit.explain(context) catch e { return Console.print("{e}") }
+  answer = limit.lookup(context) catch e { return Console.print("{e}") }
+  if answer is :found(value, _) { Console.print("{value}") }
+  for loser in explanation.losers { Console.print("{loser}") }
+}
+
+fn main() {
+  rules: List<Rule<Int>> = [
+    Rule { name: "pro", when: [("tier", ["pro"])], value: 600 },
+    Rule { name: "eu", when: [("region", ["eu"])], value: 30 },
+  ]
+
+  limit = Setting(Dimensions([("region", ["us", "eu"]), ("tier", ["free", "pro"])]), rules, equal)
+  print_losers(limit, ["tier"], [("region", "eu"), ("tier", "pro")])
+  print_losers(limit, ["tier"], [])
+  print_losers(limit, ["teir"], [])
+}
+END
+cat > expected <<'END'
+600
+"eu" would give 30 but loses to "pro", which is narrower in tier, and tier takes precedence
+the dimension "region" needs a value
+the precedence names "teir", which isn't a dimension
+END
+release_and_compare
+
+# A program that searches can't say `must not panic`, but it can say this.
+cat > src/main.stet <<'END'
+must only panic explicitly
+
+import local/specificity { Dimensions, Rule, Setting, equal }
+
+fn print_findings(limit: Setting<Int>) {
+  Console.print("{limit.audit().size} {limit.never_winning().size}")
+}
+
+fn main() {
+  rules: List<Rule<Int>> = [Rule { name: "trial", when: [("tier", [])], value: 1 }]
+  print_findings(Setting(Dimensions([("tier", ["free"])]), rules, equal).with_precedence(["tier"]))
+}
+END
+echo 0 1 > expected
 release_and_compare

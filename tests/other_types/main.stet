@@ -1,7 +1,7 @@
 // A caller whose values aren't Ints. The package's claims are proved for each type that's used
 // here, and test/importer.sh releases this as a program of its own.
 
-import specificity { Dimensions, Rule, Setting, equal }
+import specificity { Context, Dimensions, Rule, Setting, equal }
 
 data Limit { per_minute: Int, note: Text }
 type Mode = off | sampled(Int)
@@ -13,10 +13,20 @@ fn print_outcome<Value: Owned + Copy>(
   take b: Value,
   take are_equal: fn(Value, Value) -> Bool,
 ) {
-  rules: List<Rule<Value>> = [Rule { name: "a", value: a }, Rule { name: "b", value: b }]
-  setting = Setting(Dimensions([]), rules, are_equal)
-  answer = if setting.lookup([]) is :found(_, _) { "found" } else { "not found" }
-  Console.print("{answer}, {setting.audit().size.with_noun("conflict", "conflicts")}")
+  rules: List<Rule<Value>> = [
+    Rule { name: "a", when: [("x", ["0"])], value: a },
+    Rule { name: "b", when: [("x", ["0"])], value: b },
+    Rule { name: "beaten", when: [("y", ["0"])], value: b },
+    Rule { name: "silent", when: [("y", [])], value: b },
+  ]
+
+  dimensions = Dimensions([("x", ["0", "1"]), ("y", ["0", "1"])])
+  setting = Setting(dimensions, rules, are_equal).with_precedence(["x"])
+  context: Context = [("x", "0"), ("y", "0")]
+  answer = if setting.lookup(context) is :found(_, _) { "found" } else { "not found" }
+  conflicts = setting.audit().size.with_noun("conflict", "conflicts")
+  beaten = setting.explain(context).losers.size
+  Console.print("{answer}, {conflicts}, {beaten} beaten, {setting.never_winning().size} silent")
 }
 
 fn main() {
