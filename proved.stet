@@ -1,5 +1,6 @@
 // Laws about several calls. This file is only here for its proofs, and users can't import it.
 
+import ./region { Point }
 import ./specificity { Answer, Context, Dimensions, Rule, Setting, names }
 
 // If the audit is clean, no lookup is ambiguous.
@@ -138,15 +139,11 @@ pub fn silent_rule_is_never_named(
 }
 
 // Some lookup names each rule that isn't reported as never winning.
-pub fn other_rule_is_named(setting: Setting<Int>, rule: Text) -> ProofOnly<Bool> {
-  proved require setting.has_rule(rule)
-  claim result
-
-  if setting.never_winning().has(rule) { return proof_only(true) }
-  proof specificity.winner_is_named(setting, rule)
-  proof_only(
-    any context: Context {
-      setting.lookup(context) returns answer and names(answer, rule)
+pub proof fn other_rule_is_named(setting: Setting<Int>, rule: Text) {
+  require setting.has_rule(rule)
+  claim if setting.never_winning() returns silent {
+    silent.has(rule) or any point: Point {
+      setting.has_point(point) and names(setting.lookup_at(point), rule)
     }
-  )
+  }
 }

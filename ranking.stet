@@ -17,6 +17,13 @@ pub spec fn wins_at(regions: [Region], precedence: [Size], rule: Int, point: [Si
   }
 }
 
+// The rule matches the point, and no rule that matches it has a strict subset of the rule's points.
+spec fn is_most_specific_at(regions: [Region], rule: Int, point: [Size]) -> Bool {
+  0 <= rule < regions.size and regions[rule].has_point(point) and every other in 0..regions.size {
+    not (regions[other].has_point(point) and regions[other].is_strict_subset_of(regions[rule]))
+  }
+}
+
 pub spec fn loses_at(regions: [Region], precedence: [Size], rule: Int, point: [Size]) -> Bool {
   0 <= rule < regions.size
     and regions[rule].has_point(point)
@@ -87,6 +94,38 @@ pub fn winners(regions: [Region], precedence: [Size], point: Point) -> List<Size
   claim before Region.is_narrower_than(a, b) { a.has_point(point) and b.has_point(point) }
   claim before advantage(a, b, _) { a.has_point(point) and b.has_point(point) }
 
+  // A precedence only chooses among these, so a setting that has none pays nothing more.
+  candidates = most_specific(regions, point)
+  if precedence.is_empty() { return candidates }
+
+  proof each_loser_has_a_winner(regions, precedence, point)
+  prove every rule in 0..regions.size {
+    if wins_at(regions, precedence, rule, point) { candidates.has(rule) }
+  }
+
+  prove every rule in candidates {
+    if not wins_at(regions, precedence, rule, point) {
+      any other in candidates { beats(regions[other], regions[rule], precedence) }
+    }
+  }
+
+  prove every rule in candidates { regions[rule].is_inhabited() }
+  candidates.filter(rule => {
+    candidates.all(other => advantage(regions[other], regions[rule], precedence) is none)
+  })
+}
+
+// Returns the rules that match the point and have no narrower rule that matches it, in order.
+fn most_specific(regions: [Region], point: Point) -> List<Size> {
+  require regions.all(region => region.allowed.size == point.size)
+  claim result.all(rule => rule < regions.size)
+  claim every rule in result { is_most_specific_at(regions, rule, point) }
+  claim every rule in 0..regions.size {
+    if is_most_specific_at(regions, rule, point) { result.has(rule) }
+  }
+
+  claim is_ascending(result)
+
   var matching = List<Size>()
   for rule, region in regions {
     invariant every found in matching { found < rule and regions[found].has_point(point) }
@@ -99,9 +138,7 @@ pub fn winners(regions: [Region], precedence: [Size], point: Point) -> List<Size
     if region.contains(point) { matching.push(rule) }
   }
 
-  matching.filter(rule => {
-    matching.all(other => advantage(regions[other], regions[rule], precedence) is none)
-  })
+  matching.filter(rule => not matching.any(other => regions[other].is_narrower_than(regions[rule])))
 }
 
 // Returns the defeat of each rule that matches the point and isn't a winner, in order.

@@ -43,21 +43,12 @@ internal proof fn winners_are_most_specific(
   }
 }
 
-// Each point has a context, whose lookup names the point's winners.
-internal proof fn winner_is_named(setting: Setting<Int>, name: Text) {
-  require any rule in 0..setting.rules.size {
-    setting.rules[rule].name == name and any point: Point { setting.wins_at(rule, point) }
-  }
+internal spec fn Setting.has_point(self, point: [Size]) -> Bool { @dimensions.has_point(point) }
 
-  claim any context: Context {
-    setting.lookup(context) returns answer and names(answer, name)
-  }
+// Looks up the point's context, which is always accepted.
+internal fn Setting.lookup_at(self, point: Point) -> Answer<Value> {
+  proved require @has_point(point)
+  claim @is_answer_at(result, point)
 
-  prove every point: Point {
-    every rule in 0..setting.rules.size {
-      if setting.rules[rule].name == name and setting.wins_at(rule, point) {
-        setting.lookup(setting.dimensions.context_of(point)) returns answer and names(answer, name)
-      }
-    }
-  }
+  @lookup(@dimensions.context_of(point)) catch _ { panic("a point's context is accepted") }
 }
