@@ -1,9 +1,16 @@
-// Times building, looking up and auditing on large sets of rules, and checks each audit's size.
+// Times each call on large sets of rules, and checks how many conflicts and silent rules it finds.
 
 import random
 import specificity { Context, Dimensions, Rule, Setting, Subset, equal }
 
-data Workload { title: Text, dimensions: List<Subset>, rules: List<Rule<Int>>, conflicts: Size }
+data Workload {
+  title: Text,
+  dimensions: List<Subset>,
+  rules: List<Rule<Int>>,
+  conflicts: Size,
+  silent: Size,
+  precedence: List<Text> = [],
+}
 
 fn numbered(count: Size) -> List<Text> { List.filled_by(count, number => "{number}") }
 
@@ -20,7 +27,29 @@ fn tenants(count: Size) -> Workload {
     ("tier", numbered(4)),
     ("tenant", numbered(count)),
   ]
-  Workload { title: "{count} tenants", dimensions, rules, conflicts: 0 }
+  Workload { title: "{count} tenants", dimensions, rules, conflicts: 0, silent: 1 }
+}
+
+// Each tenant's rule takes precedence over a tier's and a region's, which therefore never win.
+fn ranked_tenants(count: Size) -> Workload {
+  var rules: List<Rule<Int>> = [
+    Rule { name: "default", value: -1 },
+    Rule { name: "pro", when: [("tier", ["1"])], value: -2 },
+    Rule { name: "europe", when: [("region", ["1", "2"])], value: -3 },
+  ]
+
+  for at, tenant in numbered(count) {
+    rules.push(Rule { name: tenant, when: [("tenant", [tenant])], value: at })
+  }
+
+  Workload {
+    title: "{count} tenants with a precedence",
+    dimensions: [("region", numbered(3)), ("tier", numbered(3)), ("tenant", numbered(count))],
+    rules,
+    conflicts: 0,
+    silent: 3,
+    precedence: ["tenant", "tier", "region"],
+  }
 }
 
 // Each level's rule ties with each region's, and a rule for their cell settles all but the
@@ -36,7 +65,7 @@ fn grid(side: Size) -> Workload {
   }
 
   dimensions: List<Subset> = [("level", numbered(side)), ("region", numbered(side))]
-  Workload { title: "a grid of side {side}", dimensions, rules, conflicts: side }
+  Workload { title: "a grid of side {side}", dimensions, rules, conflicts: side, silent: 0 }
 }
 
 // Two defaults disagree, except where the sender is the receiver. The search has to split here on a
@@ -48,7 +77,7 @@ fn diagonal(side: Size) -> Workload {
   }
 
   dimensions: List<Subset> = [("sender", numbered(side)), ("receiver", numbered(side))]
-  Workload { title: "a diagonal of {side}", dimensions, rules, conflicts: 1 }
+  Workload { title: "a diagonal of {side}", dimensions, rules, conflicts: 1, silent: 0 }
 }
 
 // Each rule is inside the one before, so many of them match at once.
@@ -58,7 +87,13 @@ fn nested(count: Size) -> Workload {
     Rule { name: at.zero_pad(6), when: [("level", levels[at..])], value: at }
   })
 
-  Workload { title: "{count} nested ranges", dimensions: [("level", levels)], rules, conflicts: 0 }
+  Workload {
+    title: "{count} nested ranges",
+    dimensions: [("level", levels)],
+    rules,
+    conflicts: 0,
+    silent: 0,
+  }
 }
 
 // Two defaults disagree, but only where every pigeon has a hole to itself, and there's one pigeon
@@ -75,7 +110,7 @@ fn pigeons(holes: Size) -> Workload {
   }
 
   dimensions = numbered(holes + 1).map(pigeon => (pigeon, numbered(holes)))
-  Workload { title: "{holes + 1} pigeons", dimensions, rules, conflicts: 0 }
+  Workload { title: "{holes + 1} pigeons", dimensions, rules, conflicts: 0, silent: 2 }
 }
 
 fn measure(workload: Workload) {
@@ -86,22 +121,31 @@ fn measure(workload: Workload) {
 
   started = Clock.monotonic()
   setting = Setting(Dimensions(workload.dimensions), workload.rules, equal)
+    .with_precedence(workload.precedence)
   built = Clock.monotonic()
   found = contexts.count(context => setting.lookup(context) is :found(_, _))
   looked_up = Clock.monotonic()
   conflicts = setting.audit()
   audited = Clock.monotonic()
+  losers = contexts.sum(context => setting.explain(context).losers.size)
+  explained = Clock.monotonic()
+  silent = setting.never_winning()
+  finished = Clock.monotonic()
 
   if conflicts.size != workload.conflicts { panic("{workload.title}: {conflicts.size} conflicts") }
+  if silent.size != workload.silent { panic("{workload.title}: {silent.size} rules never win") }
   Console.print(
     "{workload.title}, {workload.rules.size} rules: built in {(built - started).ms()} ms"
   )
   Console.print("  {contexts.size} lookups in {(looked_up - built).ms()} ms, {found} with a value")
   Console.print("  audited in {(audited - looked_up).ms()} ms, with {conflicts.size} conflicts")
+  Console.print("  explained in {(explained - audited).ms()} ms, with {losers} losers")
+  Console.print("  found in {(finished - explained).ms()} ms that {silent.size} rules never win")
 }
 
 fn main() {
   measure(tenants(5000))
+  measure(ranked_tenants(20_000))
   measure(grid(100))
   measure(diagonal(10_000))
   measure(nested(1000))
