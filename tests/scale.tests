@@ -45,6 +45,12 @@ test "a lookup doesn't compare the rules that don't match" {
   for x in values {
     expect setting.lookup([("x", x), ("y", "7"), ("z", "39")]) == :found(3, ["{x} 7 39"])
   }
+
+  ranked = setting.with_precedence(["z", "x"])
+  for x in values {
+    expect ranked.explain([("x", x), ("y", "7"), ("z", "39")]).losers is [loser]
+      and loser.winner == "{x} 7 39"
+  }
 }
 
 test "a lookup compares only the values of the most specific matches" {
@@ -82,8 +88,10 @@ test "an audit finds the only ambiguous context without listing the others" {
   }
 
   expect flags_with(rules).audit().map(conflict => conflict.context) == [gap]
+  expect flags_with(rules).never_winning().is_empty()
   rules.push(exactly("gap", gap))
   expect flags_with(rules).audit().is_empty()
+  expect flags_with(rules).never_winning() == ["a", "b"]
 }
 
 // No rule here can be cut away at first, so the search has to pick the right flags to split on.
