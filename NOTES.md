@@ -1,7 +1,7 @@
 # Notes
 
 ## Open questions about the spec
-None. The owner has confirmed the earlier readings, which are among the rules below.
+- **May an audit with no precedence give different example contexts than it has so far?** "The same answers" is read as no. So it keeps its old order of search, which is very slow on one kind of setting that README.md describes. Passing `may_part: true` in `ranking.tied_point` would mend that, and report the same pairs.
 
 ## Rules that must always hold
 The *winners* in a context are the matching rules that no matching rule beats. With no precedence, or an empty one, they're the most specific matches.
@@ -31,4 +31,5 @@ The *winners* in a context are the matching rules that no matching rule beats. W
 - If the winners are equal but not identical, such as "EU" and "eu" under an equality that ignores case, the value is that of the first name in byte order. So a precedence that beats that rule changes which of them comes back.
 - A rule is never compared with itself, so a lone match gives its value even if that isn't equal to itself, as NaN isn't.
 - If the rules have several mistakes, the repeated name that comes first is reported, and if there's none, the mistake in the rule whose name comes first.
+- Giving a setting a precedence may change the example context of a pair that's still reported.
 - A conflict's context lists the dimensions in the order that they were declared.

@@ -1,6 +1,6 @@
 # specificity
 
-A Stet package that resolves settings from rules over your own dimensions. The most specific rule wins, whatever order the rules are in, and an audit reports each ambiguity with an example context. One rule is more specific than another if it matches a strict subset of the other's contexts.
+A Stet package that resolves settings from rules over your own dimensions. The most specific rule wins, whatever order the rules are in, and an audit reports each ambiguity with an example context. One rule is more specific than another if it matches a strict subset of the other's contexts. Where neither is, [a precedence](#a-precedence) can decide.
 
 Add it to a program with `stet add PATH/TO/THIS/FOLDER local/specificity`.
 
@@ -96,48 +96,56 @@ Make a `Setting` for each of your settings, from the same `Dimensions`. Its valu
 
 ## Speed
 
-A lookup tests each rule once, and then compares only those that match. An audit finds the pairs of rules that overlap. For each pair that disagrees, it searches the overlap for a context that no more specific rule covers, as a SAT solver would. That can take time that's exponential in the number of dimensions, and it has no time limit, so audit in a test or at startup, and not on each request. To set a limit, call it inside `tasks.isolated` with a `cpu` limit.
+A lookup tests each rule once, and then compares only those that match. An explanation costs two to five lookups. An audit finds the pairs of rules that overlap. For each pair that disagrees, it searches the overlap for a context where no rule beats either, as a SAT solver would. `never_winning` makes the same search for each rule. That can take time that's exponential in the number of dimensions, and it has no time limit, so call those two in a test or at startup, and not on each request. To set a limit, call them inside `tasks.isolated` with a `cpu` limit.
 
-These times are from [bench/main.stet](bench/main.stet), which peaks at 40 MB.
+These times are from [bench/main.stet](bench/main.stet), which peaks at 72 MB.
 
-| Rules | Lookup | Audit |
-|-|-:|-:|
-| 10,100, on a grid of 100 by 100 | 0.03 ms | 0.03 s |
-| 10,001, over 5,000 tenants | 0.09 ms | 0.03 s |
-| 10,002, over two dimensions of 10,000 values | 0.06 ms | 0.04 s |
-| 1,000 nested ranges | 1 ms | 0.03 s |
-| 407, in a hard puzzle of 10 dimensions | 0.004 ms | 1.7 s |
+| Rules | Lookup | Audit | Never winning |
+|-|-:|-:|-:|
+| 10,100, on a grid of 100 by 100 | 0.03 ms | 0.03 s | 0.02 s |
+| 10,001, over 5,000 tenants | 0.09 ms | 0.03 s | 0.03 s |
+| 20,003, over 20,000 tenants, with a precedence | 0.7 ms | 0.2 s | 0.2 s |
+| 10,002, over two dimensions of 10,000 values | 0.06 ms | 0.04 s | 0.05 s |
+| 1,000 nested ranges | 1 ms | 0.03 s | 0.03 s |
+| 407, in a hard puzzle of 10 dimensions | 0.004 ms | 1.7 s | 7 s |
 
-Three kinds of setting cost much more than their size suggests:
+Four kinds of setting cost much more than their size suggests:
 
 - **Thousands of rules that all overlap and disagree.** With a rule for each "level at least x and difficulty at least y", an audit takes 0.03 s for 500 rules and 30 s for 5,000.
 - **Many rules over a dimension that has many values.** A rule for each tenant takes 65 MB to audit for 20,000 tenants, and 1.3 GB for 100,000.
 - **Hundreds of matches at once, over hundreds of dimensions.** With a rule for each flag, a lookup takes 3 ms for 200 flags and 60 ms for 500.
+- **A default that thousands of rules cover between them, over many dimensions.** If each of 2,000 tenants has a rule for both values of one of 30 flags, it takes about 0.03 s to find that a rule which they cover never wins, and that adds up over such rules. With no precedence, an audit of two such rules that disagree tries every combination of the flags. Any precedence avoids that.
 
 ## What's proved
 
-These hold for any dimensions, rules and equality function. The proofs are checked with `Int`, `F64`, `Text`, record and variant values, except that those about clean audits, reproducing a conflict and shuffles are checked only with `Int`. Other types run the same code.
+These hold for any dimensions, rules, precedence and equality function. The proofs are checked with `Int`, `F64`, `Text`, record and variant values, except that those marked † are checked only with `Int`. Other types run the same code.
 
-- A lookup names exactly the most specific matches, once each and in order of name, where "more specific" means a strict subset of the contexts. It gives the first one's value if they all agree, is ambiguous if any two disagree, and says that nothing matched only if nothing did.
-- The audit reports a pair exactly when they disagree in some context where both are among the most specific matches. Pairs come once each, in order of name.
-- A reported context has the dimensions in the order that they were declared. Looking it up succeeds, and is ambiguous between candidates that include both rules.
-- If the audit is clean, no lookup is ambiguous.
-- If some rules are accepted, any shuffle of them is too, and builds an identical setting. If they're refused, any shuffle is refused with the same error.
-- Dimensions, rules and contexts are refused in just the cases that the table gives.
-- A `RuleError` gives the first repeated name, in order of name. If there's none, it names the first rule that has a bad condition.
-- The step that picks a lookup's most specific matches asks which of two rules is narrower only if both match.
+- A lookup names exactly the winners, once each and in order of name, where "more specific" means a strict subset of the contexts, and "beats" is as above. It gives the first one's value if they all agree, is ambiguous if any two disagree, and says that nothing matched only if nothing did.
+- With a precedence, a lookup names only rules that it names without one, and at least one of them if there are any. If it had a value, it still has one. An empty precedence is the same as none. †
+- An explanation lists exactly the matching rules that aren't winners, once each and in order of name. Each has its own value, the first winner by name that beats it, and the reason that the table gives.
+- An explanation has the same answer as the lookup, or fails with the same error. †
+- `never_winning` lists exactly the rules that are a winner in no context, once each and in order of name.
+- No lookup names a rule that it lists, and some lookup names each other rule. †
+- The audit reports a pair exactly when they disagree in some context where both are winners. Pairs come once each, in order of name.
+- A reported context has the dimensions in the order that they were declared.
+- Looking that context up succeeds, and is ambiguous between candidates that include both rules. †
+- If the audit is clean, no lookup is ambiguous. †
+- If some rules are accepted, any shuffle of them is too, and builds an identical setting, with a precedence or without. If they're refused, any shuffle is refused with the same error. †
+- Dimensions, rules, precedences and contexts are refused in just the cases that the table gives.
+- A `RuleError` gives the first repeated name, in order of name. If there's none, it names the first rule that has a bad condition. A `PrecedenceError` gives the first wrong entry, and what's wrong with it.
+- The steps that pick a context's winners and losers ask whether one rule beats another only if both match.
 - Every call ends, and none panics, as long as that's true of your equality function and memory doesn't run out.
 
-The proofs stop there. They take the claims of Stet's own libraries as given, and don't say how long a call takes, so an audit that's proved to end may still be too slow to wait for.
+The proofs stop there. They take the claims of Stet's own libraries as given, and don't say how long a call takes, so a search that's proved to end may still be too slow to wait for.
 
 These are only tested:
 
-- That a lookup does no other work on pairs of rules that don't match, and that neither call lists contexts. The tests use 64,000 rules, or 200 dimensions.
-- That rules which have no bearing on a conflict don't multiply an audit's time, whatever they're named. The search only steers away from them, so some set of rules may still defeat it.
-- That an audit of tens of thousands of rules is quick if few of them overlap.
-- That a `NameError` or a `DimensionError` describes a real mistake, and the wording of messages.
-- That a program which adds this package can be released, even under `must not panic` if it doesn't audit, and that the example above prints what it shows.
+- That a lookup or an explanation does no other work on pairs of rules that don't match, and that no call lists contexts. The tests use 64,000 rules, or 200 dimensions.
+- That rules which have no bearing on the answer don't multiply the time of an audit or of `never_winning`, whatever they're named. The search only steers away from them, so some set of rules may still defeat it.
+- That those two are quick on tens of thousands of rules if few of them overlap, apart from the last of the costly kinds above.
+- That a `NameError` or a `DimensionError` describes a real mistake, and the wording of messages and of a loser's line.
+- That a program which adds this package can be released, even under `must not panic` if it calls neither `audit` nor `never_winning`, and that the examples above print what they show.
 
-The tests also compare lookups and audits with a slow model that lists every context.
+The tests also compare lookups, explanations, audits and the rules that never win with a slow model that lists every context.
 
-Your own program can say `must not panic` and `must terminate`, and still build settings and look them up. Stet doesn't carry the audit's longer proofs over, so a program that calls `audit` can say neither. Audit in a test instead, or say `must only panic explicitly`.
+Your own program can say `must not panic` and `must terminate`, and still build settings, give them a precedence, and look up and explain contexts. Stet doesn't carry the search's longer proofs over, so a program that calls `audit` or `never_winning` can say neither. Call them in a test instead, or say `must only panic explicitly`.
