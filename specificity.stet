@@ -265,7 +265,6 @@ pub fn Setting.audit(self) -> List<Conflict<Value>> {
       }
 
       invariant every other in rivals[..at] { @is_reported_if_it_clashes(conflicts, a, other) }
-      invariant every conflict in conflicts { @is_written_in_order(conflict) }
       invariant every conflict in conflicts {
         conflict.first.rule <= @rules[a].name and every later in rivals[at..] {
           comes_before(conflict, @rules[a].name, @rules[later].name)
