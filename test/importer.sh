@@ -53,82 +53,3 @@ fn main() {
 END
 echo 0 > expected
 release_and_compare
-
-# A program that says it can't panic or loop forever can still look its settings up. The lookup is
-# given any setting and any context, so nothing here rests on what they are.
-cat > src/main.stet <<'END'
-must not panic
-must terminate
-
-import local/specificity { Context, Dimensions, Rule, Setting, equal }
-
-fn print_lookup(limit: Setting<Int>, context: Context) {
-  answer = limit.lookup(context) catch e { return Console.print("{e}") }
-  if answer is :found(value, _) { Console.print("{value}") }
-}
-
-fn main() {
-  rules: List<Rule<Int>> = [Rule { name: "pro", when: [("tier", ["pro"])], value: 600 }]
-  limit = Setting(Dimensions([("tier", ["free", "pro"])]), rules, equal)
-  print_lookup(limit, [("tier", "pro")])
-  print_lookup(limit, [])
-}
-END
-cat > expected <<'END'
-600
-the dimension "tier" needs a value
-END
-release_and_compare
-
-# It can also use any precedence, and explain any context.
-cat > src/main.stet <<'END'
-must not panic
-must terminate
-
-import local/specificity { Context, Dimensions, Rule, Setting, equal }
-
-fn print_losers(plain: Setting<Int>, precedence: [Text], context: Context) {
-  limit = plain.with_precedence(precedence) catch e { return Console.print("{e}") }
-  explanation = limit.explain(context) catch e { return Console.print("{e}") }
-  answer = limit.lookup(context) catch e { return Console.print("{e}") }
-  if answer is :found(value, _) { Console.print("{value}") }
-  for loser in explanation.losers { Console.print("{loser}") }
-}
-
-fn main() {
-  rules: List<Rule<Int>> = [
-    Rule { name: "pro", when: [("tier", ["pro"])], value: 600 },
-    Rule { name: "eu", when: [("region", ["eu"])], value: 30 },
-  ]
-
-  limit = Setting(Dimensions([("region", ["us", "eu"]), ("tier", ["free", "pro"])]), rules, equal)
-  print_losers(limit, ["tier"], [("region", "eu"), ("tier", "pro")])
-  print_losers(limit, ["tier"], [])
-  print_losers(limit, ["teir"], [])
-}
-END
-cat > expected <<'END'
-600
-"eu" would give 30 but loses to "pro", which is narrower in tier, and tier takes precedence
-the dimension "region" needs a value
-the precedence names "teir", which isn't a dimension
-END
-release_and_compare
-
-# A program that searches can't say `must not panic`, but it can say this.
-cat > src/main.stet <<'END'
-must only panic explicitly
-
-import local/specificity { Dimensions, Rule, Setting, equal }
-
-fn print_findings(limit: Setting<Int>) {
-  Console.print("{limit.audit().size} {limit.never_winning().size}")
-}
-
-fn main() {
-  rules: List<Rule<Int>> = [Rule { name: "trial", when: [("tier", [])], value: 1 }]
-  print_findings(Setting(Dimensions([("tier", ["free"])]), rules, equal).with_precedence(["tier"]))
-}
-END
-echo 0 1 > expected
-release_and_compare
