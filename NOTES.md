@@ -1,10 +1,10 @@
 # Notes
 
 ## Open questions about the spec
-- **May an audit with no precedence give different example contexts than it has so far?** "The same answers" is read as no. So it keeps its old order of search, which is very slow on one kind of setting that README.md describes. Passing `may_part: true` in `ranking.tied_point` would mend that, and report the same pairs.
+- **Should a rule that lists every value of an optional dimension be more specific than one that doesn't mention it?** It's read as yes, by rule 1, since only the second matches a context that leaves the dimension out. So with tenant optional, a rule for "all the tenants" beats a default. It also no longer loses to a tier's rule for being broader, so a signed-in lookup that had a value can become ambiguous, which the audit reports. Settings with no such rule keep every answer. The other reading is to judge "more specific" by complete contexts alone.
 
 ## Rules that must always hold
-The *winners* in a context are the matching rules that no matching rule beats. With no precedence, or an empty one, they're the most specific matches.
+The *winners* in a context are the matching rules that no matching rule beats. With no precedence, or an empty one, they're the most specific matches. In all of these rules, the *contexts* include those that leave optional dimensions out.
 
 1. I get the value of the winners in my context, and am told which they are. A rule is more specific only if it matches a strict subset of the other's contexts, however either is written.
 2. I never get a value when the winners disagree, or when nothing matches.
@@ -12,7 +12,7 @@ The *winners* in a context are the matching rules that no matching rule beats. W
 4. The audit reports a pair of rules exactly when they disagree in some context where both are winners.
 5. The context that comes with a reported pair shows that conflict when I look it up.
 6. If the audit is clean, no lookup is ambiguous.
-7. A misspelled dimension or value is refused, and never quietly matches or fails to match. A precedence is refused for its first entry that's undeclared or repeated.
+7. A misspelled dimension or value is refused, and never quietly matches or fails to match. A precedence is refused for its first entry that's undeclared or repeated, and a list of optional dimensions for its first that's undeclared.
 8. An audit, or a search for rules that never win, always ends and never gives up. No call panics, unless my own equality function is at fault.
 9. A lookup, an explanation and the list of rules that never win name each rule once, and an audit each pair once, in order of name.
 10. A lookup or an explanation compares only the rules that match. No call lists every context.
@@ -21,7 +21,9 @@ The *winners* in a context are the matching rules that no matching rule beats. W
 13. A precedence only chooses among the most specific matches, and always leaves at least one. So it never makes a lookup that had a value ambiguous or unmatched.
 14. An explanation has the lookup's answer or its error, and every matching rule that isn't a winner. Each comes with the first winner by name that beats it, and the true reason.
 15. A rule is reported as never winning exactly when no lookup names it.
-16. A program that doesn't use a precedence needn't handle any error for one. A program that may not panic can use one, and look up and explain contexts.
+16. A program that doesn't use a precedence or optional dimensions needn't handle any error for them. A program that may not panic can use both, and look up and explain contexts.
+17. A rule with a condition on a dimension never matches a context that leaves that dimension out, even if the condition lists every value.
+18. Only a dimension that I marked as optional can be left out. An empty text is a value like any other, and doesn't leave one out.
 
 ## Other rules that a user would notice
 - Names are compared byte for byte, so "EU" and "eu" are different values.
@@ -32,4 +34,5 @@ The *winners* in a context are the matching rules that no matching rule beats. W
 - A rule is never compared with itself, so a lone match gives its value even if that isn't equal to itself, as NaN isn't.
 - If the rules have several mistakes, the repeated name that comes first is reported, and if there's none, the mistake in the rule whose name comes first.
 - Giving a setting a precedence may change the example context of a pair that's still reported.
-- A conflict's context lists the dimensions in the order that they were declared.
+- A conflict's context lists its dimensions in the order that they were declared. It may leave out optional ones, even if the two rules also conflict where those are given.
+- Being left out isn't a value, so under a precedence, a rule that lists all of an optional dimension's values is level there with one that doesn't mention it.
