@@ -105,16 +105,17 @@ These times are from [bench/main.stet](bench/main.stet), which peaks at 72 MB.
 | 10,100, on a grid of 100 by 100 | 0.03 ms | 0.03 s | 0.02 s |
 | 10,001, over 5,000 tenants | 0.09 ms | 0.03 s | 0.03 s |
 | 20,003, over 20,000 tenants, with a precedence | 0.7 ms | 0.2 s | 0.2 s |
+| 4,002, over 2,000 tenants and 20 flags | 0.3 ms | 0.05 s | 0.07 s |
 | 10,002, over two dimensions of 10,000 values | 0.06 ms | 0.04 s | 0.05 s |
 | 1,000 nested ranges | 1 ms | 0.03 s | 0.03 s |
-| 407, in a hard puzzle of 10 dimensions | 0.004 ms | 1.7 s | 7 s |
+| 407, in a hard puzzle of 10 dimensions | 0.004 ms | 3 s | 7 s |
 
 Four kinds of setting cost much more than their size suggests:
 
 - **Thousands of rules that all overlap and disagree.** With a rule for each "level at least x and difficulty at least y", an audit takes 0.03 s for 500 rules and 30 s for 5,000.
 - **Many rules over a dimension that has many values.** A rule for each tenant takes 65 MB to audit for 20,000 tenants, and 1.3 GB for 100,000.
 - **Hundreds of matches at once, over hundreds of dimensions.** With a rule for each flag, a lookup takes 3 ms for 200 flags and 60 ms for 500.
-- **A default that thousands of rules cover between them, over many dimensions.** If each of 2,000 tenants has a rule for both values of one of 30 flags, it takes about 0.03 s to find that a rule which they cover never wins, and that adds up over such rules. With no precedence, an audit of two such rules that disagree tries every combination of the flags. Any precedence avoids that.
+- **A default that thousands of rules cover between them, over many dimensions.** If each of 2,000 tenants has a rule for both values of one of 30 flags, it takes about 0.03 s to find that a rule which they cover never wins, and that adds up over such rules. An audit takes about as long for each two of them that disagree.
 
 ## What's proved
 

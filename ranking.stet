@@ -251,14 +251,7 @@ pub fn tied_point(
   var overriding = copy stronger[a]
   overriding.add_all(stronger[b])
   overriding.retain_all(index.near(overlap))
-
-  // Parting could change the examples that a setting with no precedence has always been given.
-  search.uncovered_point(
-    overlap,
-    index.regions,
-    overriding.list(),
-    may_part: not precedence.is_empty(),
-  )
+  search.uncovered_point(overlap, index.regions, overriding.list())
 }
 
 // Whether the rule is a winner anywhere, which is at a point of its region that's in none that
@@ -269,7 +262,7 @@ pub fn ever_wins(index: Index, precedence: [Size], rule: Size) -> Bool {
   claim result == any point: Point { wins_at(index.regions, precedence, rule, point) }
 
   stronger = rules_that_beat(index, precedence, rule).list()
-  search.uncovered_point(index.regions[rule], index.regions, stronger, may_part: true) is not none
+  search.uncovered_point(index.regions[rule], index.regions, stronger) is not none
 }
 
 // If a match beats the rival, a winner does too, since beating is transitive and has no cycles.

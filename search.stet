@@ -8,8 +8,7 @@
 // point, it would find that out again for each combination of the splits that came before them.
 //
 // That isn't enough if thousands of covers each have a tenant of their own, and differ in their
-// other dimensions, since each combination of those is a dead end. So the caller may have it part
-// such covers first. That can change which point is found.
+// other dimensions, since each combination of those is a dead end. So it parts such covers first.
 
 part proofs/search_ends
 
@@ -57,12 +56,7 @@ spec fn is_partly_in_each(region: Region, regions: [Region], covers: [Size]) -> 
 }
 
 // Returns a point of `region` that's outside `regions[cover]` for every cover, if there is one.
-pub fn uncovered_point(
-  take region: Region,
-  regions: [Region],
-  take covers: List<Size>,
-  may_part: Bool,
-) -> Point? {
+pub fn uncovered_point(take region: Region, regions: [Region], take covers: List<Size>) -> Point? {
   proved require have_dimensions(regions, region.allowed.size)
   proved require every cover in covers { cover < regions.size }
   claim if result is some(point) {
@@ -92,7 +86,7 @@ pub fn uncovered_point(
 
     if piece.covers.is_empty() {
       if piece.region.first_point() is some(point) { return point }
-    } else if may_part and parted(piece, regions) is some((dimension, inside, outside)) {
+    } else if parted(piece, regions) is some((dimension, inside, outside)) {
       // The last few covers are too few to part, so this steers their splits to the same dimension.
       dead_ends[dimension] += 1.0
       last_split = dimension

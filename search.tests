@@ -1,18 +1,16 @@
 import random
 import ./region_samples { Sample, all_points, region_of }
 
-fn outside_all(region: Region, covers: [Region], may_part: Bool) -> Point? {
-  uncovered_point(region, covers, List.filled_by(covers.size, cover => Size(cover)), may_part)
+fn outside_all(region: Region, covers: [Region]) -> Point? {
+  uncovered_point(region, covers, List.filled_by(covers.size, cover => Size(cover)))
 }
 
 fn check_against_every_point(region: Region, covers: [Region]) {
   free = all_points().filter(p => region.contains(p) and not covers.any(c => c.contains(p)))
-  for may_part in [false, true] {
-    if outside_all(region, covers, may_part) is some(point) {
-      expect free.has(point)
-    } else {
-      expect free.is_empty()
-    }
+  if outside_all(region, covers) is some(point) {
+    expect free.has(point)
+  } else {
+    expect free.is_empty()
   }
 }
 
@@ -39,7 +37,7 @@ test "it finds the one point that's left, wherever that is" {
   var points = all_points()
   gap = points.remove(each(0..27))
   covers = points.map(point => region_of(point.map(value => [value])))
-  expect outside_all(Sample { left_out: [0, 0, 0] }.region(), covers, each(false, true)) == gap
+  expect outside_all(Sample { left_out: [0, 0, 0] }.region(), covers) == gap
 }
 
 test "it doesn't list the points" {
@@ -49,5 +47,5 @@ test "it doesn't list the points" {
   })
 
   everything = region_of(List.filled_by(200, _ => [0, 1]))
-  expect outside_all(everything, covers.reversed(), each(false, true)) == List.filled(200, Size(0))
+  expect outside_all(everything, covers.reversed()) == List.filled(200, Size(0))
 }

@@ -52,6 +52,21 @@ fn ranked_tenants(count: Size) -> Workload {
   }
 }
 
+// Two defaults disagree, but each tenant overrides them for both values of one of 20 flags.
+fn flagged_tenants(count: Size) -> Workload {
+  var rules: List<Rule<Int>> = [Rule { name: "a", value: 1 }, Rule { name: "b", value: 2 }]
+  for at, tenant in numbered(count) {
+    for state in numbered(2) {
+      when: List<Subset> = [("{at % 20}", [state]), ("tenant", [tenant])]
+      rules.push(Rule { name: "{tenant} {state}", when, value: 3 })
+    }
+  }
+
+  var dimensions = numbered(20).map(flag => (flag, numbered(2)))
+  dimensions.push(("tenant", numbered(count)))
+  Workload { title: "{count} tenants with flags", dimensions, rules, conflicts: 0, silent: 2 }
+}
+
 // Each level's rule ties with each region's, and a rule for their cell settles all but the
 // diagonal.
 fn grid(side: Size) -> Workload {
@@ -146,6 +161,7 @@ fn measure(workload: Workload) {
 fn main() {
   measure(tenants(5000))
   measure(ranked_tenants(20_000))
+  measure(flagged_tenants(2000))
   measure(grid(100))
   measure(diagonal(10_000))
   measure(nested(1000))

@@ -1,5 +1,5 @@
-// Thousands of rules, of which few overlap, under a precedence. Each test takes a moment, and would
-// run out of time if a call compared each rule with every other, or listed contexts.
+// Thousands of rules, of which few overlap. Each test takes a moment, and would run out of time if
+// a call compared each rule with every other, or listed contexts.
 
 import specificity { Dimensions, Rule, Setting, Subset, equal }
 import ./service { context, limit_of, rule, usual_rules }
@@ -67,4 +67,32 @@ test "each tenant may have rules for a flag's two values, among rules that all t
   expect limit.never_winning().size == if has_gap { 0 } else { 33 }
   expect limit.audit().map(conflict => conflict.context.last())
     == if has_gap { [("tenant", "t700")] } else { [] }
+}
+
+// Two defaults disagree, and each of 2,000 tenants overrides them for both values of one flag.
+fn flag_rules() -> List<Rule<Int>> {
+  var rules: List<Rule<Int>> = [rule("a", 1, []), rule("b", 2, [])]
+  for at, tenant in tenants(2000) {
+    for state in ["on", "off"] {
+      rules.push(rule("{state} for {tenant}", 3, [("f{at % 20}", [state]), ("tenant", [tenant])]))
+    }
+  }
+
+  rules
+}
+
+fn flags_and_tenant() -> Dimensions {
+  var declared: List<Subset> = List.filled_by(20, flag => ("f{flag}", ["on", "off"]))
+  declared.push(("tenant", tenants(2000)))
+  Dimensions(declared)
+}
+
+test "an audit with no precedence doesn't try each combination of the tenants' flags either" {
+  var rules = flag_rules()
+  expect Setting(flags_and_tenant(), rules, equal).audit().is_empty()
+
+  rules.retain(each => each.name != "off for t1234")
+  expect Setting(flags_and_tenant(), rules, equal).audit() is [conflict]
+    and conflict.context.has(("tenant", "t1234"))
+    and conflict.context.has(("f14", "off"))
 }
