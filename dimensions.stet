@@ -2,7 +2,7 @@
 
 import bitset { BitSet }
 import ./precedence { Precedence }
-import ./region { Point, Region }
+import ./region { Point, Region, left_out }
 
 // A dimension's name and some of its values, such as `("region", ["eu", "uk"])`.
 pub type Subset = (Text, List<Text>)
@@ -10,7 +10,7 @@ pub type Subset = (Text, List<Text>)
 // One value for each dimension, in any order, such as `[("region", "eu"), ("tier", "pro")]`.
 pub type Context = List<(Text, Text)>
 
-// A name's position in its Set is its number.
+// A dimension's number is its position in its Set, and a value's is one more than that.
 pub type Dimensions { names: Set<Text>, values: List<Set<Text>> } where names.size == values.size
 
 pub type DimensionError = repeated_dimension(Text) | no_values(Text)
@@ -62,19 +62,28 @@ internal spec fn Dimensions.is_declared_by(self, declared: [Subset]) -> Bool {
   }
 }
 
+// A context may have this number in this dimension.
+spec fn Dimensions.has_number(self, dimension: Int, number: Int) -> Bool {
+  0 <= dimension < @values.size and 1 <= number <= @values[dimension].size
+}
+
+spec fn Dimensions.is_number_of(self, dimension: Int, value: Str, number: Int) -> Bool {
+  0 <= dimension < @values.size
+    and @values[dimension].position(value) is some(at)
+    and number == at + 1
+}
+
 // The point has a declared value for each dimension.
 internal spec fn Dimensions.has_point(self, point: [Size]) -> Bool {
   point.size == @values.size
-    and every dimension in 0..point.size { point[dimension] < @values[dimension].size }
+    and every dimension in 0..point.size { @has_number(dimension, point[dimension]) }
 }
 
 // The point's value in the dimension with this name is the value with that name.
 internal spec fn Dimensions.is_chosen(self, point: [Size], name: Str, value: Str) -> Bool {
   @names.position(name) is some(dimension)
-    and dimension < @values.size
     and dimension < point.size
-    and @values[dimension].position(value) is some(number)
-    and number == point[dimension]
+    and @is_number_of(dimension, value, point[dimension])
 }
 
 // The spec's meaning of "matches".
@@ -196,7 +205,7 @@ internal fn Dimensions.region_of(self, conditions: [Subset]) -> Region fails Nam
     every point: Point { result.has_point(point) == @matches(conditions, point) }
   }
 
-  var allowed = @values.map(values => BitSet.new().complement(values.size))
+  var allowed = List.filled_by(@names.size, dimension => @all_numbers(dimension))
   var is_given = List.filled(@names.size, false)
   for at, (name, values) in conditions {
     invariant allowed.size == @names.size and is_given.size == @names.size
@@ -207,9 +216,9 @@ internal fn Dimensions.region_of(self, conditions: [Subset]) -> Region fails Nam
     invariant every dimension in 0..@names.size {
       every number: Size {
         allowed[dimension].has(number)
-          == (number < @values[dimension].size and every done in 0..at {
+          == (@has_number(dimension, number) and every done in 0..at {
             if @names.position(conditions[done].0) == dimension {
-              any value in conditions[done].1 { @values[dimension].position(value) == number }
+              any value in conditions[done].1 { @is_number_of(dimension, value, number) }
             }
           })
       }
@@ -236,7 +245,7 @@ internal fn Dimensions.point_of(self, context: Context) -> Point fails NameError
     }
   }
 
-  var point = List.filled(@names.size, Size(0)), is_given = List.filled(@names.size, false)
+  var point = List.filled(@names.size, left_out), is_given = List.filled(@names.size, false)
   for at, (name, value) in context {
     invariant every dimension in 0..@names.size {
       is_given[dimension] == any done in 0..at { @names.position(context[done].0) == dimension }
@@ -258,7 +267,7 @@ internal fn Dimensions.context_of(self, point: Point) -> Context {
   claim @spells(result, point) and @is_in_declared_order(result)
 
   List.filled_by(@names.size, dimension => {
-    (@names.key_at(dimension), @values[dimension].key_at(point[dimension]))
+    (@names.key_at(dimension), @values[dimension].key_at(point[dimension] - 1))
   })
 }
 
@@ -285,7 +294,18 @@ fn Dimensions.dimension_number(self, name: Str) -> Size fails NameError {
 fn Dimensions.value_number(self, dimension: Size, value: Str) -> Size fails NameError {
   require dimension < @values.size
 
-  @values[dimension].position(value) else fail :unknown_value(@names.key_at(dimension), value)
+  at = @values[dimension].position(value) else fail :unknown_value(@names.key_at(dimension), value)
+  at + 1
+}
+
+// Returns what a rule allows in a dimension that it has no condition on.
+fn Dimensions.all_numbers(self, dimension: Size) -> BitSet {
+  require dimension < @values.size
+  claim every number: Size { result.has(number) == @has_number(dimension, number) }
+
+  var numbers = BitSet.new().complement(@values[dimension].size + 1)
+  numbers.remove(left_out)
+  numbers
 }
 
 fn Dimensions.value_numbers(self, dimension: Size, values: [Text]) -> BitSet fails NameError {
@@ -293,7 +313,7 @@ fn Dimensions.value_numbers(self, dimension: Size, values: [Text]) -> BitSet fai
   claim succeeds == every value in values { @values[dimension].has(value) }
   claim if succeeds {
     every number: Size {
-      result.has(number) == any value in values { @values[dimension].position(value) == number }
+      result.has(number) == any value in values { @is_number_of(dimension, value, number) }
     }
   }
 

@@ -13,14 +13,14 @@ test "a dimension needs a name of its own, and a value" {
 
 test "a value that's declared twice counts once" {
   dimensions = Dimensions([("tier", ["free", "free", "pro"])])
-  expect dimensions.region_of([]).allowed[0].list() == [0, 1]
-  expect dimensions.point_of([("tier", "pro")]) == [1]
+  expect dimensions.region_of([]).allowed[0].list() == [1, 2]
+  expect dimensions.point_of([("tier", "pro")]) == [2]
 }
 
 test "conditions restrict only the dimensions that they name" {
-  expect allowed_by([]) == [[0, 1, 2], [0, 1]]
-  expect allowed_by([("tier", ["pro"])]) == [[0, 1, 2], [1]]
-  expect allowed_by([("tier", []), ("region", ["uk", "us", "uk"])]) == [[0, 2], []]
+  expect allowed_by([]) == [[1, 2, 3], [1, 2]]
+  expect allowed_by([("tier", ["pro"])]) == [[1, 2, 3], [2]]
+  expect allowed_by([("tier", []), ("region", ["uk", "us", "uk"])]) == [[1, 3], []]
 }
 
 test "conditions with a wrong name are refused" {
@@ -33,7 +33,7 @@ test "conditions with a wrong name are refused" {
 
 test "a context gives each dimension one known value, in any order" {
   dimensions = service()
-  expect dimensions.point_of([("tier", "pro"), ("region", "uk")]) == [2, 1]
+  expect dimensions.point_of([("tier", "pro"), ("region", "uk")]) == [3, 2]
   expect dimensions.point_of([("region", "uk")]) fails :missing_dimension("tier")
   expect dimensions.point_of([("region", "UK")]) fails :unknown_value("region", "UK")
   expect dimensions.point_of([("os", "ios")]) fails :unknown_dimension("os")
@@ -42,7 +42,7 @@ test "a context gives each dimension one known value, in any order" {
 
 test "a point's context leads back to it" {
   dimensions = service()
-  point: Point = [Size(each(0..3)), Size(each(0..2))]
+  point: Point = [Size(each(1..=3)), Size(each(1..=2))]
   expect dimensions.point_of(dimensions.context_of(point)) == point
 }
 

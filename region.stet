@@ -1,6 +1,9 @@
-// Sets of contexts, with dimensions and their values numbered from 0.
+// Sets of contexts, with dimensions numbered from 0 and their values from 1.
 
 import bitset { BitSet }
+
+// The number that no declared value has. It's kept for a dimension that a context leaves out.
+pub const left_out: Size = 0
 
 // A context: the value that it has in each dimension.
 pub type Point = List<Size>
