@@ -1,6 +1,7 @@
 // Which of two rules beats the other, where they both match. A rule is its region here.
 
-import ./region { Region, subset_is_within }
+import bitset { BitSet }
+import ./region { Region, left_out, subset_is_within }
 
 // The numbers of some dimensions, weightiest first.
 pub type Precedence = List<Size>
@@ -37,10 +38,10 @@ spec fn are_level_in(a: Region, b: Region, dimension: Int) -> Bool {
   is_within_in(a, b, dimension) and is_within_in(b, a, dimension)
 }
 
-// In this dimension, b allows each value that a does.
+// In this dimension, b allows each value that a does. Being left out isn't a value.
 spec fn is_within_in(a: Region, b: Region, dimension: Int) -> Bool {
   0 <= dimension < a.allowed.size and dimension < b.allowed.size and every value: Size {
-    if a.allowed[dimension].has(value) { b.allowed[dimension].has(value) }
+    if value != left_out and a.allowed[dimension].has(value) { b.allowed[dimension].has(value) }
   }
 }
 
@@ -63,11 +64,23 @@ pub fn advantage(a: Region, b: Region, precedence: [Size]) -> Advantage? {
   for place, dimension in precedence {
     invariant every earlier in 0..place { are_level_in(a, b, precedence[earlier]) }
 
-    if not b.allowed[dimension].has_all(a.allowed[dimension]) { return none }
-    if not a.allowed[dimension].has_all(b.allowed[dimension]) { return :dimension(dimension) }
+    if not has_values(b.allowed[dimension], a.allowed[dimension]) { return none }
+    if not has_values(a.allowed[dimension], b.allowed[dimension]) { return :dimension(dimension) }
   }
 
   none
+}
+
+// A precedence compares just the declared values, so a rule gains nothing by listing them all.
+fn has_values(whole: BitSet, part: BitSet) -> Bool {
+  claim result == every value: Size {
+    if value != left_out and part.has(value) { whole.has(value) }
+  }
+
+  if whole.has(left_out) or not part.has(left_out) { return whole.has_all(part) }
+  var values = copy part
+  values.remove(left_out)
+  whole.has_all(values)
 }
 
 // Among the rules that match a point, none beats itself, and beating is transitive.
