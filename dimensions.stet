@@ -7,11 +7,13 @@ import ./region { Point, Region, left_out }
 // A dimension's name and some of its values, such as `("region", ["eu", "uk"])`.
 pub type Subset = (Text, List<Text>)
 
-// One value for each dimension, in any order, such as `[("region", "eu"), ("tier", "pro")]`.
+// One value for each dimension, in any order, such as `[("region", "eu"), ("tier", "pro")]`. It may
+// leave out those that are optional.
 pub type Context = List<(Text, Text)>
 
 // A dimension's number is its position in its Set, and a value's is one more than that.
-pub type Dimensions { names: Set<Text>, values: List<Set<Text>> } where names.size == values.size
+pub type Dimensions { names: Set<Text>, values: List<Set<Text>>, optional: BitSet }
+  where names.size == values.size
 
 pub type DimensionError = repeated_dimension(Text) | no_values(Text)
 
@@ -24,6 +26,9 @@ pub type NameError =
 
 // The first entry of a precedence that's wrong.
 pub type PrecedenceError = unknown_dimension(Text) | repeated_dimension(Text)
+
+// The first name that was to be marked as optional and isn't declared.
+pub type OptionalError = unknown_dimension(Text)
 
 DimensionError is Shown {
   fn text(self) -> Text {
@@ -54,6 +59,14 @@ PrecedenceError is Shown {
   }
 }
 
+OptionalError is Shown {
+  fn text(self) -> Text {
+    match self {
+      :unknown_dimension(name) => "\"{name}\" is marked as optional, but isn't a dimension"
+    }
+  }
+}
+
 // These are the declared dimensions, each with its declared values, and there are no others.
 internal spec fn Dimensions.is_declared_by(self, declared: [Subset]) -> Bool {
   @values.size == declared.size and every at in 0..declared.size {
@@ -62,9 +75,15 @@ internal spec fn Dimensions.is_declared_by(self, declared: [Subset]) -> Bool {
   }
 }
 
+internal spec fn Dimensions.is_optional(self, name: Str) -> Bool {
+  @names.position(name) is some(dimension) and @optional.has(dimension)
+}
+
 // A context may have this number in this dimension.
 spec fn Dimensions.has_number(self, dimension: Int, number: Int) -> Bool {
-  0 <= dimension < @values.size and 1 <= number <= @values[dimension].size
+  0 <= dimension < @values.size
+    and (1 <= number <= @values[dimension].size
+      or (number == left_out and @optional.has(dimension)))
 }
 
 spec fn Dimensions.is_number_of(self, dimension: Int, value: Str, number: Int) -> Bool {
@@ -73,7 +92,7 @@ spec fn Dimensions.is_number_of(self, dimension: Int, value: Str, number: Int) -
     and number == at + 1
 }
 
-// The point has a declared value for each dimension.
+// The point has a declared value for each dimension, or leaves out one that's optional.
 internal spec fn Dimensions.has_point(self, point: [Size]) -> Bool {
   point.size == @values.size
     and every dimension in 0..point.size { @has_number(dimension, point[dimension]) }
@@ -106,12 +125,16 @@ internal spec fn Dimensions.accepts_conditions(self, conditions: [Subset]) -> Bo
   }
 }
 
-// The context gives each dimension one of its declared values, and has nothing else.
+spec fn Dimensions.is_given(self, context: [(Text, Text)], dimension: Int) -> Bool {
+  any choice in context { @names.position(choice.0) == dimension }
+}
+
+// The context gives dimensions one declared value each, and lacks only those that are optional.
 internal spec fn Dimensions.accepts_context(self, context: [(Text, Text)]) -> Bool {
   context.all_distinct(choice => choice.0)
     and (every choice in context { @declares(choice.0, choice.1) })
     and every dimension in 0..@names.size {
-      any choice in context { @names.position(choice.0) == dimension }
+      @optional.has(dimension) or @is_given(context, dimension)
     }
 }
 
@@ -119,11 +142,20 @@ internal spec fn Dimensions.accepts_context(self, context: [(Text, Text)]) -> Bo
 internal spec fn Dimensions.spells(self, context: [(Text, Text)], point: [Size]) -> Bool {
   @accepts_context(context)
     and @has_point(point)
-    and every choice in context { @is_chosen(point, choice.0, choice.1) }
+    and (every choice in context { @is_chosen(point, choice.0, choice.1) })
+    and every dimension in 0..point.size {
+      point[dimension] == left_out or @is_given(context, dimension)
+    }
 }
 
 internal spec fn Dimensions.is_in_declared_order(self, context: [(Text, Text)]) -> Bool {
-  every at in 0..context.size { @names.position(context[at].0) == at }
+  every later in 0..context.size {
+    every earlier in 0..later {
+      @names.position(context[earlier].0) is some(first)
+        and @names.position(context[later].0) is some(second)
+        and first < second
+    }
+  }
 }
 
 internal spec fn Dimensions.accepts_precedence(self, names: [Text]) -> Bool {
@@ -165,6 +197,9 @@ pub fn Dimensions.new(declared: [Subset]) -> Dimensions fails DimensionError {
   claim succeeds
     == (declared.all_distinct(each => each.0) and every each in declared { not each.1.is_empty() })
   claim if succeeds { result.is_declared_by(declared) }
+  claim if succeeds {
+    every name: Text { not result.is_optional(name) }
+  }
 
   var names = Set<Text>(), values = List<Set<Text>>()
   for at, (name, listed) in declared {
@@ -185,7 +220,33 @@ pub fn Dimensions.new(declared: [Subset]) -> Dimensions fails DimensionError {
     values.push(Set.of(listed))
   }
 
-  Dimensions { names, values }
+  Dimensions { names, values, optional: BitSet.new() }
+}
+
+// Returns the dimensions with these marked as optional, besides any that already were. A context
+// may leave those out, and then no rule that has a condition on one of them matches it.
+pub fn Dimensions.with_optional(take self, names: [Text]) -> Dimensions fails OptionalError {
+  claim succeeds == every name in names { (old @names).has(name) }
+  claim if succeeds {
+    identical(result, Dimensions { ..old self, optional: result.optional })
+  }
+
+  claim if succeeds {
+    every name: Text {
+      result.is_optional(name) == ((old self).is_optional(name) or names.has(name))
+    }
+  }
+
+  claim if fails :unknown_dimension(name) {
+    names.find_where(each => not (old @names).has(each)) is some(at) and names[at] == name
+  }
+
+  var optional = copy @optional
+  for name in names {
+    optional.add(@names.position(name) else fail :unknown_dimension(name))
+  }
+
+  Dimensions { ..self, optional }
 }
 
 internal fn Dimensions.count(self) -> Size { @names.size }
@@ -197,7 +258,8 @@ internal fn Dimensions.name_of(self, dimension: Size) -> Text {
   @names.key_at(dimension)
 }
 
-// Returns the points that meet all the conditions. A dimension with no condition allows any value.
+// Returns the points that meet all the conditions. A dimension with no condition allows any value,
+// and if it's optional, may be left out.
 internal fn Dimensions.region_of(self, conditions: [Subset]) -> Region fails NameError {
   claim succeeds == @accepts_conditions(conditions)
   claim if succeeds { result.allowed.size == @count() }
@@ -245,30 +307,39 @@ internal fn Dimensions.point_of(self, context: Context) -> Point fails NameError
     }
   }
 
-  var point = List.filled(@names.size, left_out), is_given = List.filled(@names.size, false)
+  var point = List.filled(@names.size, left_out)
   for at, (name, value) in context {
     invariant every dimension in 0..@names.size {
-      is_given[dimension] == any done in 0..at { @names.position(context[done].0) == dimension }
+      (point[dimension] != left_out)
+        == any done in 0..at { @names.position(context[done].0) == dimension }
     }
 
     dimension = @dimension_number(name)
-    if is_given[dimension] { fail :repeated_dimension(name) }
-    is_given[dimension] = true
+    if point[dimension] != left_out { fail :repeated_dimension(name) }
     point[dimension] = @value_number(dimension, value)
   }
 
-  if is_given.find(false) is some(dimension) { fail :missing_dimension(@names.key_at(dimension)) }
+  for dimension, number in point {
+    if number == left_out and not @optional.has(dimension) {
+      fail :missing_dimension(@names.key_at(dimension))
+    }
+  }
+
   point
 }
 
-// Returns the point's context, with the dimensions in the order that they were declared.
+// Returns the point's context, with its dimensions in the order that they were declared.
 internal fn Dimensions.context_of(self, point: Point) -> Context {
   proved require @has_point(point)
   claim @spells(result, point) and @is_in_declared_order(result)
 
-  List.filled_by(@names.size, dimension => {
-    (@names.key_at(dimension), @values[dimension].key_at(point[dimension] - 1))
-  })
+  var context = Context()
+  for dimension, number in point {
+    if number == left_out { continue }
+    context.push((@names.key_at(dimension), @values[dimension].key_at(number - 1)))
+  }
+
+  context
 }
 
 internal fn Dimensions.precedence_of(self, names: [Text]) -> Precedence fails PrecedenceError {
@@ -304,7 +375,7 @@ fn Dimensions.all_numbers(self, dimension: Size) -> BitSet {
   claim every number: Size { result.has(number) == @has_number(dimension, number) }
 
   var numbers = BitSet.new().complement(@values[dimension].size + 1)
-  numbers.remove(left_out)
+  if not @optional.has(dimension) { numbers.remove(left_out) }
   numbers
 }
 

@@ -46,6 +46,12 @@ test "a point's context leads back to it" {
   expect dimensions.point_of(dimensions.context_of(point)) == point
 }
 
+test "so does one that leaves optional dimensions out" {
+  dimensions = service().with_optional(["region", "tier"])
+  point: Point = [Size(each(0..=3)), Size(each(0..=2))]
+  expect dimensions.point_of(dimensions.context_of(point)) == point
+}
+
 test "a precedence is refused for its first entry that's undeclared or repeated" {
   dimensions = service()
   expect dimensions.precedence_of([]).is_empty()
@@ -65,5 +71,7 @@ test "errors name what's wrong" {
   expect "{NameError.missing_dimension("tier")}" == `the dimension "tier" needs a value`
   expect "{PrecedenceError.unknown_dimension("teir")}"
     == `the precedence names "teir", which isn't a dimension`
+  expect "{OptionalError.unknown_dimension("teir")}"
+    == `"teir" is marked as optional, but isn't a dimension`
   expect "{PrecedenceError.repeated_dimension("tier")}" == `the precedence names "tier" twice`
 }

@@ -23,14 +23,17 @@ pub type Dimensions = naming.Dimensions
 // A dimension's name and some of its values, such as `("region", ["eu", "uk"])`.
 pub type Subset = naming.Subset
 
-// One value for each dimension, in any order, such as `[("region", "eu"), ("tier", "pro")]`.
+// One value for each dimension, in any order, such as `[("region", "eu"), ("tier", "pro")]`. It may
+// leave out those that are optional.
 pub type Context = naming.Context
 
 pub type DimensionError = naming.DimensionError
 pub type NameError = naming.NameError
+pub type OptionalError = naming.OptionalError
 pub type PrecedenceError = naming.PrecedenceError
 
-// Gives a setting a value in the contexts that are within every subset of `when`.
+// Gives a setting a value in the contexts that are within every subset of `when`. So it never
+// matches one that leaves out a dimension which `when` names.
 pub data Rule<Value: Owned> { name: Text, when: List<Subset> = [], value: Value }
 
 // Each case starts with the rule's name.

@@ -1,4 +1,4 @@
-// The limits of a service that has regions, tiers and tenants, for tests of a precedence.
+// The limits of a service that has regions, tiers and tenants, for tests of the tickets' cases.
 
 import specificity { Context, Dimensions, Rule, Setting, Subset, equal }
 
@@ -31,14 +31,16 @@ pub fn pro_and_anyone() -> List<Rule<Int>> {
   ]
 }
 
-pub fn limit_of(rules: [Rule<Int>], tenants: [Text] = ["acme", "bolt", "core"]) -> Setting<Int> {
-  dimensions = Dimensions([
+pub fn service(tenants: [Text] = ["acme", "bolt", "core"]) -> Dimensions {
+  Dimensions([
     ("region", ["us", "eu", "uk"]),
     ("tier", ["free", "pro", "ent"]),
     ("tenant", tenants),
   ])
+}
 
-  Setting(dimensions, rules, equal)
+pub fn limit_of(rules: [Rule<Int>], tenants: [Text] = ["acme", "bolt", "core"]) -> Setting<Int> {
+  Setting(service(tenants), rules, equal)
 }
 
 pub fn context(region: Str, tier: Str, tenant: Str) -> Context {
