@@ -10,6 +10,7 @@ data Workload {
   conflicts: Size,
   silent: Size,
   precedence: List<Text> = [],
+  optional: List<Text> = [],
 }
 
 fn numbered(count: Size) -> List<Text> { List.filled_by(count, number => "{number}") }
@@ -49,6 +50,16 @@ fn ranked_tenants(count: Size) -> Workload {
     conflicts: 0,
     silent: 3,
     precedence: ["tenant", "tier", "region"],
+  }
+}
+
+// The same three rules win again, but only where the tenant is left out.
+fn optional_tenants(count: Size) -> Workload {
+  Workload {
+    ..ranked_tenants(count),
+    title: "{count} tenants with a precedence, which may be left out",
+    silent: 0,
+    optional: ["tenant"],
   }
 }
 
@@ -135,8 +146,8 @@ fn measure(workload: Workload) {
   })
 
   started = Clock.monotonic()
-  setting = Setting(Dimensions(workload.dimensions), workload.rules, equal)
-    .with_precedence(workload.precedence)
+  dimensions = Dimensions(workload.dimensions).with_optional(workload.optional)
+  setting = Setting(dimensions, workload.rules, equal).with_precedence(workload.precedence)
   built = Clock.monotonic()
   found = contexts.count(context => setting.lookup(context) is :found(_, _))
   looked_up = Clock.monotonic()
@@ -161,6 +172,7 @@ fn measure(workload: Workload) {
 fn main() {
   measure(tenants(5000))
   measure(ranked_tenants(20_000))
+  measure(optional_tenants(20_000))
   measure(flagged_tenants(2000))
   measure(grid(100))
   measure(diagonal(10_000))

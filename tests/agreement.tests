@@ -3,9 +3,15 @@
 import specificity
 import ./model { Equality, World, random_world }
 
-// The test that calls this runs once with no precedence, and once with one.
-fn each_world(seed: u64, equality: Equality) -> World {
+// The test that calls this runs once with nothing optional, and once with some dimensions that are.
+fn each_unranked_world(seed: u64, equality: Equality) -> World {
   world = random_world(seed, equality)
+  if each(false, true) { world.with_random_optional(seed +% 1) } else { world }
+}
+
+// Each of those runs once with no precedence, and once with one.
+fn each_world(seed: u64, equality: Equality) -> World {
+  world = each_unranked_world(seed, equality)
   if each(false, true) { world.with_random_precedence(~seed) } else { world }
 }
 
@@ -41,7 +47,7 @@ test "shuffling the rules changes nothing" (seed: u64, shuffle_seed: u64, equali
 }
 
 test "a precedence only chooses among the most specific matches" (seed: u64, equality: Equality) {
-  world = random_world(seed, equality)
+  world = each_unranked_world(seed, equality)
   plain = world.setting()
   ranked = world.with_random_precedence(~seed).setting()
   for context in world.contexts() {
@@ -50,6 +56,30 @@ test "a precedence only chooses among the most specific matches" (seed: u64, equ
     expect names_in(after).all(name => names_in(before).has(name))
     expect names_in(after).is_empty() == names_in(before).is_empty()
     if before is :found(_, _) { expect after is :found(_, _) }
+  }
+}
+
+fn lists_all_of_an_optional_dimension(world: World) -> Bool {
+  world.dimensions.any(((name, values)) => {
+    world.optional.has(name)
+      and world.rules.any(rule => rule.when.any(given => given.0 == name and given.1 == values))
+  })
+}
+
+test "marking dimensions never swaps a complete context's value for another" (seed: u64) {
+  var world = random_world(seed, :exact)
+  if each(false, true) { world = world.with_random_precedence(~seed) }
+  marked = world.with_random_optional(seed +% 1)
+  before = world.setting()
+  after = marked.setting()
+  for context in world.contexts() {
+    if before.lookup(context) is :found(value, _) and after.lookup(context) is not :ambiguous(_) {
+      expect after.lookup(context) is :found(same, _) and same == value
+    }
+
+    if not lists_all_of_an_optional_dimension(marked) {
+      expect after.explain(context) == before.explain(context)
+    }
   }
 }
 
@@ -107,5 +137,23 @@ test "an audit is right for every three rules over two small dimensions" {
     })
 
     check_audit(World { dimensions: shapes[15], rules, equality: :exact, precedence })
+  }
+}
+
+test "an audit is right for every three rules over an optional dimension and another" {
+  var shapes = List<List<specificity.Subset>>()
+  on_x: List<List<specificity.Subset>> = [[], [("x", ["0"])], [("x", ["1"])], [("x", ["0", "1"])]]
+  for x in on_x {
+    shapes.extend([x, x + [("y", ["0"])], x + [("y", ["0", "1"])]])
+  }
+
+  precedence = each<List<Text>>([], ["x"], ["y", "x"])
+  optional = each<List<Text>>(["x"], ["x", "y"])
+  for number in 0..shapes.size.pow(3) {
+    rules = List.filled_by(3, at => {
+      specificity.Rule { name: "{at}", when: shapes[number / 12.pow(at) % 12], value: at % 2 }
+    })
+
+    check_audit(World { dimensions: shapes[11], rules, equality: :exact, precedence, optional })
   }
 }

@@ -96,3 +96,15 @@ test "an audit with no precedence doesn't try each combination of the tenants' f
     and conflict.context.has(("tenant", "t1234"))
     and conflict.context.has(("f14", "off"))
 }
+
+test "optional flags don't multiply a search's time, with an optional tenant or without" {
+  var optional = List.filled_by(20, flag => "f{flag}"), rules = flag_rules()
+  for tenant in tenants(2000) { rules.push(rule(tenant, 3, [("tenant", [tenant])])) }
+  is_tenant_optional = each(false, true)
+  if is_tenant_optional { optional.push("tenant") }
+
+  limit = Setting(flags_and_tenant().with_optional(optional), rules, equal)
+  expect limit.audit().map(conflict => conflict.context.any(choice => choice.0 == "tenant"))
+    == if is_tenant_optional { [false] } else { [] }
+  expect limit.never_winning() == if is_tenant_optional { [] } else { ["a", "b"] }
+}

@@ -12,6 +12,7 @@ pub data World {
   rules: List<Rule<Int>>,
   equality: Equality,
   precedence: List<Text> = [],
+  optional: List<Text> = [],
 }
 
 fn are_equal(a: Int, b: Int, equality: Equality) -> Bool {
@@ -24,20 +25,28 @@ fn are_equal(a: Int, b: Int, equality: Equality) -> Bool {
 }
 
 pub fn World.setting(self) -> Setting<Int> {
-  plain = Setting(Dimensions(@dimensions), @rules, are_equal(_, _, @equality))
+  var dimensions = Dimensions(@dimensions)
+  if not @optional.is_empty() { dimensions = dimensions.with_optional(@optional) }
+  plain = Setting(dimensions, @rules, are_equal(_, _, @equality))
   if @precedence.is_empty() { plain } else { plain.with_precedence(@precedence) }
 }
 
 pub fn World.contexts(self) -> List<Context> {
   var contexts: List<Context> = [[]]
   for (dimension, values) in @dimensions {
-    contexts = contexts.flat_map(start => values.map(value => start + [(dimension, value)]))
+    given = contexts.flat_map(start => values.map(value => start + [(dimension, value)]))
+    contexts = if @optional.has(dimension) { given + contexts } else { given }
   }
 
   contexts
 }
 
+fn is_set_aside(rule: Rule<Int>, context: Context) -> Bool {
+  rule.when.any(((dimension, _)) => not context.any(choice => choice.0 == dimension))
+}
+
 fn matches(rule: Rule<Int>, context: Context) -> Bool {
+  if is_set_aside(rule, context) { return false }
   rule.when.all(((dimension, values)) => values.any(value => context.has((dimension, value))))
 }
 
@@ -161,6 +170,16 @@ pub fn World.with_random_precedence(self, seed: u64) -> World {
   rng.shuffle(edit precedence)
   precedence.truncate(1 + rng.below(4))
   World { ..self, precedence }
+}
+
+// Returns this world with some or all of its dimensions as optional. One may be marked twice.
+pub fn World.with_random_optional(self, seed: u64) -> World {
+  var rng = random.new(seed), optional = List<Text>()
+  for _ in 0..1 + rng.below(6) {
+    if rng.choice(@dimensions) is some((name, _)) { optional.push(name) }
+  }
+
+  World { ..self, optional }
 }
 
 pub fn World.shuffled(self, seed: u64) -> World {

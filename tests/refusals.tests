@@ -70,11 +70,14 @@ test "a context is refused for a mistake that it really has" {
   for _ in 0..each(0..=3) { context.push(choices[each(0..5)]) }
 
   var mistakes = mistakes_in(context.map(((name, value)) => (name, [value])))
+  optional = each<List<Text>>([], ["x"], ["y"], ["x", "y"])
   for (name, _) in declared {
+    if optional.has(name) { continue }
     if not context.any(choice => choice.0 == name) { mistakes.push(:missing_dimension(name)) }
   }
 
-  setting = Setting(Dimensions(declared), [Rule { name: "default", value: 1 }], equal)
+  dimensions = Dimensions(declared).with_optional(optional)
+  setting = Setting(dimensions, [Rule { name: "default", value: 1 }], equal)
   if mistakes.is_empty() {
     expect setting.lookup(context) == :found(1, ["default"])
   } else {
