@@ -1,7 +1,7 @@
 // Laws about several calls. This file is only here for its proofs, and users can't import it.
 
 import ./region { Point }
-import ./specificity { Answer, Context, Dimensions, Rule, Setting, names }
+import ./specificity { Answer, Context, Dimensions, Rule, Setting, Subset, names }
 
 // If the audit is clean, no lookup is ambiguous.
 pub fn clean_audit_rules_out_ambiguity(setting: Setting<Int>, context: Context) -> Bool {
@@ -146,4 +146,33 @@ pub proof fn other_rule_is_named(setting: Setting<Int>, rule: Text) {
       setting.has_point(point) and names(setting.lookup_at(point), rule)
     }
   }
+}
+
+// A rule with a condition on a dimension that's left out is neither a winner nor a loser.
+pub fn rule_is_set_aside(setting: Setting<Int>, rule: Text, context: Context) -> ProofOnly<Bool> {
+  proved require setting.sets_aside(rule, context)
+  claim if succeeds { result }
+
+  answer = setting.lookup(context)
+  losers = setting.explain(context).losers
+  proof_only(not names(answer, rule) and every loser in losers { loser.rule != rule })
+}
+
+// A context that's accepted gives each declared dimension that wasn't marked.
+pub fn only_marked_is_left_out(
+  declared: [Subset],
+  marked: [Text],
+  rules: List<Rule<Int>>,
+  take are_equal: fn(Int, Int) -> Bool,
+  precedence: [Text],
+  context: Context,
+) -> Answer<Int> {
+  claim if succeeds {
+    every dimension in declared {
+      marked.has(dimension.0) or any choice in context { choice.0 == dimension.0 }
+    }
+  }
+
+  dimensions = Dimensions(declared).with_optional(marked)
+  Setting(dimensions, rules, are_equal).with_precedence(precedence).lookup(context)
 }

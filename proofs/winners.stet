@@ -14,6 +14,15 @@ internal spec fn Setting.has_rule(self, name: Str) -> Bool {
   any rule in @rules { rule.name == name }
 }
 
+// The rule with this name has a condition on a dimension that the context leaves out.
+internal spec fn Setting.sets_aside(self, name: Str, context: [(Text, Text)]) -> Bool {
+  any rule in @rules {
+    rule.name == name and any condition in rule.when {
+      every choice in context { choice.0 != condition.0 }
+    }
+  }
+}
+
 // A rule that no match beats has no match that's more specific.
 internal proof fn winners_are_most_specific(
   plain: Setting<Int>,
