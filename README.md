@@ -1,6 +1,6 @@
 # specificity
 
-A Stet package that resolves settings from rules over your own dimensions. The most specific rule wins, whatever order the rules are in, and an audit reports each ambiguity with an example context. One rule is more specific than another if it matches a strict subset of the other's contexts. Where neither is, [a precedence](#a-precedence) can decide.
+A Stet package that resolves settings from rules over your own dimensions. The most specific rule wins, whatever order the rules are in, and an audit reports each ambiguity with an example context. One rule is more specific than another if it matches a strict subset of the other's contexts. Where neither is, [a precedence](#a-precedence) can decide. A context may leave out the dimensions that you mark as [optional](#optional-dimensions).
 
 Add it to a program with `stet add PATH/TO/THIS/FOLDER local/specificity`.
 
@@ -79,15 +79,56 @@ A more specific rule always beats a broader one. If neither of two rules is more
 
 The *winners* in a context are the matching rules that no matching rule beats. With no precedence, they're the most specific matches. A precedence can silence a rule while the audit stays clean, as it does "europe" here, so check `never_winning` when you audit.
 
+## Optional dimensions
+
+A request that arrives before sign-in has no tenant. Mark that dimension as optional, and a context may leave it out.
+
+```stet
+import local/specificity { Context, Dimensions, Rule, Setting, equal }
+
+fn print_limit(limit: Setting<Int>, context: Context) {
+  answer = limit.lookup(context) catch e { return Console.print("refused: {e}") }
+  if answer is :found(value, names) { Console.print("{value}, by {names.join(" and ")}") }
+}
+
+fn main() {
+  dimensions = Dimensions([("tier", ["free", "pro"]), ("tenant", ["acme", "bolt"])])
+    .with_optional(["tenant"])
+
+  rules: List<Rule<Int>> = [
+    Rule { name: "default", value: 60 },
+    Rule { name: "pro", when: [("tier", ["pro"])], value: 600 },
+    Rule { name: "acme", when: [("tenant", ["acme"])], value: 5000 },
+  ]
+
+  limit = Setting(dimensions, rules, equal).with_precedence(["tenant"])
+  print_limit(limit, [("tier", "pro"), ("tenant", "acme")])
+  print_limit(limit, [("tier", "pro")])
+  print_limit(limit, [("tenant", "acme")])
+}
+```
+```text
+5000, by acme
+600, by pro
+refused: the dimension "tier" needs a value
+```
+
+The rules that have a condition on a dimension that's left out are set aside, and the answer is chosen from the rest as usual. An empty text is a value like any other, and doesn't leave a dimension out.
+
+These contexts count like all the others. So an audit reports a conflict that only shows before sign-in, with a context that has no tenant, and a rule that only wins there isn't in `never_winning`.
+
+They count for "more specific" too, which matters only if a rule lists every value of an optional dimension. A rule that lists every tenant means "anyone who's signed in". It's more specific than a default, and "pro" is no longer more specific than it, so audit again after you mark a dimension. Under a precedence, it's still level in tenant with a rule that doesn't mention tenants.
+
 ## The calls
 
 | Call | What it does |
 |-|-|
 | `Dimensions(declared)` | Declares each dimension with its values. It fails with a `DimensionError` if one is repeated or has no values. |
-| `Rule { name, when, value }` | Gives a value wherever every dimension in `when` is within its subset. The other dimensions may be anything. |
+| `dimensions.with_optional(names)` | Returns the dimensions with these marked as optional, besides any that already were. A name that's repeated counts once. It fails with an `OptionalError`, `:unknown_dimension(name)`, for the first name that isn't declared. |
+| `Rule { name, when, value }` | Gives a value wherever every dimension in `when` is given and within its subset. The other dimensions may be anything, or left out if they're optional. |
 | `Setting(dimensions, rules, are_equal)` | Holds one setting's rules. It fails with a `RuleError` if two share a name, or if a `when` repeats a dimension or has an undeclared dimension or value. |
 | `setting.with_precedence(names)` | Returns the setting with these dimensions as its precedence, weightiest first, in place of any that it had. An empty list is the same as none. It fails with a `PrecedenceError`, `:unknown_dimension(name)` or `:repeated_dimension(name)`, for the first entry that's wrong. |
-| `setting.lookup(context)` | Returns `:found(value, names)`, `:no_match` or `:ambiguous(candidates)`. Both lists have all the winners, in order of name, and a candidate has a `rule` and its `value`. It fails with a `NameError` unless the context gives each dimension exactly one declared value, and has nothing else. |
+| `setting.lookup(context)` | Returns `:found(value, names)`, `:no_match` or `:ambiguous(candidates)`. Both lists have all the winners, in order of name, and a candidate has a `rule` and its `value`. It fails with a `NameError` unless the context gives each dimension exactly one declared value, or none if it's optional, and has nothing else. |
 | `setting.explain(context)` | Returns an `Explanation { answer, losers }`, with the lookup's answer and a `Loser { rule, value, winner, reason }` for each other rule that matches, in order of name. `winner` is the first winner by name that beats it. `reason` is `:more_specific` if that winner is, and otherwise `:dimension(name)`, for the one that decided. A loser prints as a line if its value can be printed. It fails as `lookup` does. |
 | `setting.audit()` | Returns a `Conflict { first, second, context }` for each pair of rules that disagree somewhere that both are winners. Pairs come once each, in order of name. You can pass `context` straight to `lookup`. |
 | `setting.never_winning()` | Returns the names of the rules that are a winner in no context, in order. That includes those that match nothing. A winner in an ambiguous context counts as a winner. |
@@ -105,6 +146,7 @@ These times are from [bench/main.stet](bench/main.stet), which peaks at 72 MB.
 | 10,100, on a grid of 100 by 100 | 0.03 ms | 0.03 s | 0.02 s |
 | 10,001, over 5,000 tenants | 0.09 ms | 0.03 s | 0.03 s |
 | 20,003, over 20,000 tenants, with a precedence | 0.7 ms | 0.2 s | 0.2 s |
+| The same, with tenant optional | 0.7 ms | 0.2 s | 0.2 s |
 | 4,002, over 2,000 tenants and 20 flags | 0.3 ms | 0.05 s | 0.07 s |
 | 10,002, over two dimensions of 10,000 values | 0.06 ms | 0.04 s | 0.05 s |
 | 1,000 nested ranges | 1 ms | 0.03 s | 0.03 s |
@@ -119,7 +161,7 @@ Four kinds of setting cost much more than their size suggests:
 
 ## What's proved
 
-These hold for any dimensions, rules, precedence and equality function. The proofs are checked with `Int`, `F64`, `Text`, record and variant values, except that those marked † are checked only with `Int`. Other types run the same code.
+These hold for any dimensions, rules, precedence and equality function, and "context" includes those that leave optional dimensions out. The proofs are checked with `Int`, `F64`, `Text`, record and variant values, except that those marked † are checked only with `Int`. Other types run the same code.
 
 - A lookup names exactly the winners, once each and in order of name, where "more specific" means a strict subset of the contexts, and "beats" is as above. It gives the first one's value if they all agree, is ambiguous if any two disagree, and says that nothing matched only if nothing did.
 - With a precedence, a lookup names only rules that it names without one, and at least one of them if there are any. If it had a value, it still has one. An empty precedence is the same as none. †
@@ -128,12 +170,14 @@ These hold for any dimensions, rules, precedence and equality function. The proo
 - `never_winning` lists exactly the rules that are a winner in no context, once each and in order of name.
 - No lookup names a rule that it lists, and some lookup names each other rule. †
 - The audit reports a pair exactly when they disagree in some context where both are winners. Pairs come once each, in order of name.
-- A reported context has the dimensions in the order that they were declared.
+- A reported context has its dimensions in the order that they were declared.
 - Looking that context up succeeds, and is ambiguous between candidates that include both rules. †
 - If the audit is clean, no lookup is ambiguous. †
 - If some rules are accepted, any shuffle of them is too, and builds an identical setting, with a precedence or without. If they're refused, any shuffle is refused with the same error. †
-- Dimensions, rules, precedences and contexts are refused in just the cases that the table gives.
-- A `RuleError` gives the first repeated name, in order of name. If there's none, it names the first rule that has a bad condition. A `PrecedenceError` gives the first wrong entry, and what's wrong with it.
+- A rule with a condition on a dimension that the context leaves out is never named by a lookup, or listed as a loser. †
+- A context is accepted only if it gives each dimension that wasn't marked as optional. †
+- Dimensions, marks, rules, precedences and contexts are refused in just the cases that the table gives.
+- A `RuleError` gives the first repeated name, in order of name. If there's none, it names the first rule that has a bad condition. A `PrecedenceError` gives the first wrong entry, and what's wrong with it. An `OptionalError` gives the first name that isn't declared.
 - The steps that pick a context's winners and losers ask whether one rule beats another only if both match.
 - Every call ends, and none panics, as long as that's true of your equality function and memory doesn't run out.
 
@@ -144,9 +188,10 @@ These are only tested:
 - That a lookup or an explanation does no other work on pairs of rules that don't match, and that no call lists contexts. The tests use 64,000 rules, or 200 dimensions.
 - That rules which have no bearing on the answer don't multiply the time of an audit or of `never_winning`, whatever they're named. The search only steers away from them, so some set of rules may still defeat it.
 - That those two are quick on tens of thousands of rules if few of them overlap, apart from the last of the costly kinds above.
+- That marking dimensions changes no answer in a context that gives them all, unless a rule lists every value of one, and that even then a value can only give way to an ambiguity or to an equal value.
 - That a `NameError` or a `DimensionError` describes a real mistake, and the wording of messages and of a loser's line.
 - That a program which adds this package can be released, even under `must not panic` if it calls neither `audit` nor `never_winning`, and that the examples above print what they show.
 
 The tests also compare lookups, explanations, audits and the rules that never win with a slow model that lists every context.
 
-Your own program can say `must not panic` and `must terminate`, and still build settings, give them a precedence, and look up and explain contexts. Stet doesn't carry the search's longer proofs over, so a program that calls `audit` or `never_winning` can say neither. Call them in a test instead, or say `must only panic explicitly`.
+Your own program can say `must not panic` and `must terminate`, and still mark optional dimensions, build settings, give them a precedence, and look up and explain contexts. Stet doesn't carry the search's longer proofs over, so a program that calls `audit` or `never_winning` can say neither. Call them in a test instead, or say `must only panic explicitly`.

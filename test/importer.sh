@@ -25,7 +25,7 @@ stet new . tool empty
 stet add "$package" local/specificity
 
 # README.md's examples print what README.md shows.
-for example in 1 2; do
+for example in 1 2 3; do
   block stet $example > src/main.stet
   block text $example > expected
   release_and_compare

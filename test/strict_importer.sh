@@ -79,6 +79,42 @@ the precedence names "teir", which isn't a dimension
 END
 release_and_compare
 
+# It can mark any dimensions as optional, and then look up and explain any context.
+cat > src/main.stet <<'END'
+must not panic
+must terminate
+
+import local/specificity { Context, Dimensions, Rule, Setting, equal }
+
+fn print_answer(declared: Dimensions, optional: [Text], context: Context) {
+  rules: List<Rule<Int>> = [
+    Rule { name: "default", value: 60 },
+    Rule { name: "acme", when: [("tenant", ["acme"])], value: 5000 },
+  ]
+
+  dimensions = declared.with_optional(optional) catch e { return Console.print("{e}") }
+  limit = Setting(dimensions, rules, equal) catch e { return Console.print("{e}") }
+  answer = limit.lookup(context) catch e { return Console.print("{e}") }
+  explanation = limit.explain(context) catch e { return Console.print("{e}") }
+  if answer is :found(value, _) { Console.print("{value}, over {explanation.losers.size}") }
+}
+
+fn main() {
+  declared = Dimensions([("tenant", ["acme", "bolt"])])
+  print_answer(declared, ["tenant"], [("tenant", "acme")])
+  print_answer(declared, ["tenant"], [])
+  print_answer(declared, [], [])
+  print_answer(declared, ["tenat"], [])
+}
+END
+cat > expected <<'END'
+5000, over 1
+60, over 0
+the dimension "tenant" needs a value
+"tenat" is marked as optional, but isn't a dimension
+END
+release_and_compare
+
 # A program that searches can't say `must not panic`, but it can say this.
 cat > src/main.stet <<'END'
 must only panic explicitly
