@@ -270,7 +270,6 @@ internal fn Dimensions.region_of(self, conditions: [Subset]) -> Region fails Nam
   var allowed = List.filled_by(@names.size, dimension => @all_numbers(dimension))
   var is_given = List.filled(@names.size, false)
   for at, (name, values) in conditions {
-    invariant allowed.size == @names.size and is_given.size == @names.size
     invariant every dimension in 0..@names.size {
       is_given[dimension] == any done in 0..at { @names.position(conditions[done].0) == dimension }
     }
