@@ -161,24 +161,37 @@ Four kinds of setting cost much more than their size suggests:
 
 ## What's proved
 
-These hold for any dimensions, rules, precedence and equality function, and "context" includes those that leave optional dimensions out. The proofs are checked with `Int`, `F64`, `Text`, record and variant values, except that those marked † are checked only with `Int`. Other types run the same code.
+These hold for any dimensions, rules, precedence and equality function. "Context" includes those that leave optional dimensions out, and "winner" is as [defined above](#a-precedence). Two rules disagree unless your function calls their values equal both ways round.
 
-- A lookup names exactly the winners, once each and in order of name, where "more specific" means a strict subset of the contexts, and "beats" is as above. It gives the first one's value if they all agree, is ambiguous if any two disagree, and says that nothing matched only if nothing did.
-- With a precedence, a lookup names only rules that it names without one, and at least one of them if there are any. If it had a value, it still has one. An empty precedence is the same as none. †
-- An explanation lists exactly the matching rules that aren't winners, once each and in order of name. Each has its own value, the first winner by name that beats it, and the reason that the table gives.
+The proofs are checked with `Int`, `F64`, `Text`, record and variant values, except that those marked † are checked only with `Int`. Other types run the same code.
+
+**Lookups and explanations**
+
+- A lookup names exactly the winners, once each and in order of name. It gives the first one's value if they all agree, and is ambiguous if any two disagree. It says that nothing matched only if nothing did.
+- A precedence only chooses among the rules that a lookup would name without it, and never drops them all. A lookup that had a value still has one. An empty precedence is the same as none. †
+- An explanation lists exactly the matching rules that aren't winners, once each and in order of name. Each comes with its own value, the first winner by name that beats it, and the true reason.
 - An explanation has the same answer as the lookup, or fails with the same error. †
-- `never_winning` lists exactly the rules that are a winner in no context, once each and in order of name.
-- No lookup names a rule that it lists, and some lookup names each other rule. †
-- The audit reports a pair exactly when they disagree in some context where both are winners. Pairs come once each, in order of name.
-- A reported context has its dimensions in the order that they were declared.
-- Looking that context up succeeds, and is ambiguous between candidates that include both rules. †
+- If a context leaves a dimension out, a rule with a condition on that dimension is neither a winner nor a loser. †
+- Lookups and explanations only ask whether one rule beats another if both match.
+
+**Audits, and rules that never win**
+
+- The audit reports a pair exactly when they disagree in some context where both are winners. Pairs come once each, in order of name, and each example context lists its dimensions in the order that you declared them.
+- If you look an example context up, the answer is ambiguous, and both rules are among its candidates. †
 - If the audit is clean, no lookup is ambiguous. †
-- If some rules are accepted, any shuffle of them is too, and builds an identical setting, with a precedence or without. If they're refused, any shuffle is refused with the same error. †
-- A rule with a condition on a dimension that the context leaves out is never named by a lookup, or listed as a loser. †
-- A context is accepted only if it gives each dimension that wasn't marked as optional. †
-- Dimensions, marks, rules, precedences and contexts are refused in just the cases that the table gives.
-- A `RuleError` gives the first repeated name, in order of name. If there's none, it names the first rule that has a bad condition. A `PrecedenceError` gives the first wrong entry, and what's wrong with it. An `OptionalError` gives the first name that isn't declared.
-- The steps that pick a context's winners and losers ask whether one rule beats another only if both match.
+- `never_winning` lists exactly the rules that are a winner in no context, once each and in order of name.
+- So a rule is on that list exactly when no lookup names it. †
+
+**Mistakes**
+
+- Dimensions, optional names, rules, precedences and contexts are refused in just the cases that [the table of calls](#the-calls) gives.
+- A context can leave out only the dimensions that you marked as optional. †
+- A `RuleError` gives a repeated name if there is one, and otherwise a rule that has a bad condition. If there are several, it gives the first by name.
+- A `PrecedenceError` gives the first wrong entry, and what's wrong with it. An `OptionalError` gives the first name that isn't declared.
+
+**Every call**
+
+- Shuffling your rules changes nothing. You get an identical setting, with a precedence or without, or else the same error. †
 - Every call ends, and none panics, as long as that's true of your equality function and memory doesn't run out.
 
 The proofs stop there. They take the claims of Stet's own libraries as given, and don't say how long a call takes, so a search that's proved to end may still be too slow to wait for.
@@ -186,7 +199,7 @@ The proofs stop there. They take the claims of Stet's own libraries as given, an
 These are only tested:
 
 - That a lookup or an explanation does no other work on pairs of rules that don't match, and that no call lists contexts. The tests use 64,000 rules, or 200 dimensions.
-- That rules which have no bearing on the answer don't multiply the time of an audit or of `never_winning`, whatever they're named. The search only steers away from them, so some set of rules may still defeat it.
+- That rules which have no bearing on the answer don't multiply the time of an audit or of `never_winning`, whatever they're named. This doesn't always hold: [REVIEWS.md](REVIEWS.md) has a setting of 500 rules where both calls run for minutes.
 - That those two are quick on tens of thousands of rules if few of them overlap, apart from the last of the costly kinds above.
 - That marking dimensions changes no answer in a context that gives them all, unless a rule lists every value of one, and that even then a value can only give way to an ambiguity or to an equal value.
 - That a `NameError` or a `DimensionError` describes a real mistake, and the wording of messages and of a loser's line.
