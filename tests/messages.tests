@@ -1,6 +1,8 @@
 // An error's message quotes text that may come from a request, which mustn't forge a line.
 
-import specificity { Dimensions, Setting, equal }
+import specificity {
+  DimensionError, Dimensions, NameError, OptionalError, PrecedenceError, RuleError, Setting, equal,
+}
 
 fn tiers() -> Setting<Int> {
   Setting<Int>(Dimensions([("tier", ["free", "pro"])]), [], equal)
@@ -22,4 +24,77 @@ test "ordinary text is printed as it is" {
 test "a terminal escape doesn't get through" {
   expect tiers().lookup([("\u{1b}[2J", "pro")]) fails error
     and "{error}" == `there's no dimension "\u{1b}[2J"`
+}
+
+// Returns the message of each case of each error, with the texts that it has to quote.
+fn messages(a: Str, b: Str, c: Str) -> List<(Text, List<Text>)> {
+  [
+    ("{DimensionError.repeated_dimension(a)}", [a]),
+    ("{DimensionError.no_values(a)}", [a]),
+    ("{NameError.unknown_dimension(a)}", [a]),
+    ("{NameError.unknown_value(a, b)}", [a, b]),
+    ("{NameError.repeated_dimension(a)}", [a]),
+    ("{NameError.missing_dimension(a)}", [a]),
+    ("{PrecedenceError.unknown_dimension(a)}", [a]),
+    ("{PrecedenceError.repeated_dimension(a)}", [a]),
+    ("{OptionalError.unknown_dimension(a)}", [a]),
+    ("{RuleError.repeated_name(a)}", [a]),
+    ("{RuleError.bad_condition(a, :unknown_value(b, c))}", [a, b, c]),
+  ]
+}
+
+// Reads back what's between each pair of quotes, or returns none if an escape or a pair is broken.
+fn quoted_in(message: Str) -> List<Text>? {
+  var texts = List<Text>(), rest = message.char_list().reversed()
+  while rest.pop() is some(outside) {
+    if outside != '"' { continue }
+    var text = ""
+    loop {
+      inside = try rest.pop()
+      if inside == '"' { break }
+      text.push_char(if inside == '\\' { try pop_escape(edit rest) } else { inside })
+    }
+
+    texts.push(text)
+  }
+
+  texts
+}
+
+fn pop_escape(edit rest: List<Char>) -> Char? {
+  kind = try rest.pop()
+  if kind is '"' | '\\' { return kind }
+  if kind == 'n' { return '\n' }
+  if kind != 'u' or rest.pop() != '{' { return none }
+  var code = u32(0)
+  loop {
+    digit = try rest.pop()
+    if digit == '}' { return Char.of(code) }
+    code = 16 * code + u32(try digit.to_digit(16))
+  }
+}
+
+// These are Unicode's control characters, and its separators of lines and paragraphs.
+fn is_control(c: Char) -> Bool { Int(c) is 0..=0x1f | 0x7f..=0x9f | 0x2028 | 0x2029 }
+
+fn check_messages(a: Str, b: Str, c: Str) {
+  for (message, texts) in messages(a, b, c) {
+    expect not message.chars.any(is_control)
+    expect quoted_in(message) == texts
+  }
+}
+
+test "every message is one line, from which its texts can be read back" (
+  a: Text,
+  b: Text,
+  c: Text,
+) {
+  check_messages(a, b, c)
+}
+
+test "that holds for each control character, and for text that looks like an escape" {
+  for code in 0..0x2030 {
+    c = Char.of(u32(code)) else continue
+    if code < 0x100 or is_control(c) { check_messages("{c}", "\\{c}\"", "{c}" + `\u{a}\`) }
+  }
 }
