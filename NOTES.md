@@ -24,6 +24,7 @@ The *winners* in a context are the matching rules that no matching rule beats. W
 16. A program that doesn't use a precedence or optional dimensions needn't handle any error for them. A program that may not panic can use both, and look up and explain contexts.
 17. A rule with a condition on a dimension never matches a context that leaves that dimension out, even if the condition lists every value.
 18. Only a dimension that I marked as optional can be left out. An empty text is a value like any other, and doesn't leave one out.
+19. An error's message is one line with no control characters, whatever text it was given. The error itself holds the exact text.
 
 ## Other rules that a user would notice
 - Names are compared byte for byte, so "EU" and "eu" are different values.
@@ -36,3 +37,5 @@ The *winners* in a context are the matching rules that no matching rule beats. W
 - Giving a setting a precedence may change the example context of a pair that's still reported.
 - A conflict's context lists its dimensions in the order that they were declared. It may leave out optional ones, even if the two rules also conflict where those are given.
 - Being left out isn't a value, so under a precedence, a rule that lists all of an optional dimension's values is level there with one that doesn't mention it.
+- Where an error's message quotes text, it writes `\"`, `\\` and `\n`, and any other control character as in `\u{1b}`. Unicode's line and paragraph separators and its marks that change the direction of text count as control characters.
+- A conflict's line and a loser's line aren't errors, and print my own names and values unescaped.

@@ -2,6 +2,7 @@
 
 import bitset { BitSet }
 import ./precedence { Precedence }
+import ./quoting { quoted }
 import ./region { Point, Region, left_out }
 
 // A dimension's name and some of its values, such as `("region", ["eu", "uk"])`.
@@ -33,8 +34,8 @@ pub type OptionalError = unknown_dimension(Text)
 DimensionError is Shown {
   fn text(self) -> Text {
     match self {
-      :repeated_dimension(name) => "the dimension \"{name}\" is declared twice"
-      :no_values(name) => "the dimension \"{name}\" has no values"
+      :repeated_dimension(name) => "the dimension {quoted(name)} is declared twice"
+      :no_values(name) => "the dimension {quoted(name)} has no values"
     }
   }
 }
@@ -42,10 +43,10 @@ DimensionError is Shown {
 NameError is Shown {
   fn text(self) -> Text {
     match self {
-      :unknown_dimension(name) => "there's no dimension \"{name}\""
-      :unknown_value(name, value) => "the dimension \"{name}\" has no value \"{value}\""
-      :repeated_dimension(name) => "the dimension \"{name}\" is given twice"
-      :missing_dimension(name) => "the dimension \"{name}\" needs a value"
+      :unknown_dimension(name) => "there's no dimension {quoted(name)}"
+      :unknown_value(name, value) => "the dimension {quoted(name)} has no value {quoted(value)}"
+      :repeated_dimension(name) => "the dimension {quoted(name)} is given twice"
+      :missing_dimension(name) => "the dimension {quoted(name)} needs a value"
     }
   }
 }
@@ -53,8 +54,8 @@ NameError is Shown {
 PrecedenceError is Shown {
   fn text(self) -> Text {
     match self {
-      :unknown_dimension(name) => "the precedence names \"{name}\", which isn't a dimension"
-      :repeated_dimension(name) => "the precedence names \"{name}\" twice"
+      :unknown_dimension(name) => "the precedence names {quoted(name)}, which isn't a dimension"
+      :repeated_dimension(name) => "the precedence names {quoted(name)} twice"
     }
   }
 }
@@ -62,7 +63,7 @@ PrecedenceError is Shown {
 OptionalError is Shown {
   fn text(self) -> Text {
     match self {
-      :unknown_dimension(name) => "\"{name}\" is marked as optional, but isn't a dimension"
+      :unknown_dimension(name) => "{quoted(name)} is marked as optional, but isn't a dimension"
     }
   }
 }

@@ -14,6 +14,7 @@ part proofs/shuffles, proofs/winners
 import ./dimensions as naming
 import ./index { Index }
 import ./precedence { Precedence }
+import ./quoting { quoted }
 import ./ranking { Defeat }
 import ./region { Point, Region }
 
@@ -42,8 +43,8 @@ pub type RuleError = repeated_name(Text) | bad_condition(Text, NameError)
 RuleError is Shown {
   fn text(self) -> Text {
     match self {
-      :repeated_name(rule) => "two rules are named \"{rule}\""
-      :bad_condition(rule, problem) => "in the rule \"{rule}\", {problem}"
+      :repeated_name(rule) => "two rules are named {quoted(rule)}"
+      :bad_condition(rule, problem) => "in the rule {quoted(rule)}, {problem}"
     }
   }
 }
