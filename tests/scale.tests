@@ -161,3 +161,18 @@ test "an audit of an override for each of 20,000 tenants takes a moment" {
   rules.push(Rule { name: "default", value: 0 })
   expect Setting(Dimensions([("tenant", tenants)]), rules, equal).audit().is_empty()
 }
+
+test "2,500 rules that all match have one winner, wherever 20,000 tenants are declared" {
+  steps = numbered(50)
+  rules = List.filled_by(2500, value => {
+    when: List<Subset> = [("level", steps[value / 50..]), ("difficulty", steps[value % 50..])]
+    Rule { name: "{value / 50} {value % 50}", when, value }
+  })
+
+  var declared: List<Subset> = [("level", steps), ("difficulty", steps)]
+  declared.insert(each(0..=2), ("tenant", numbered(20_000).map(number => "t{number}")))
+  setting = Setting(Dimensions(declared), rules, equal)
+  context: Context = [("tenant", "t7"), ("level", "49"), ("difficulty", "49")]
+  expect setting.lookup(context) == :found(2499, ["49 49"])
+  expect setting.explain(context).losers.size == 2499
+}
