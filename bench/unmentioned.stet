@@ -1,9 +1,16 @@
 // Checks that dimensions which no rule mentions don't double the time of a lookup or an
 // explanation, or change its answer.
 
+import random
 import specificity { Context, Dimensions, NameError, Rule, Setting, Subset, equal }
 
-data Workload { title: Text, dimensions: List<Subset>, rules: List<Rule<Int>> }
+data Workload {
+  title: Text,
+  dimensions: List<Subset>,
+  rules: List<Rule<Int>>,
+  precedence: List<Text> = [],
+  optional: List<Text> = [],
+}
 
 fn numbered(prefix: Str, count: Size) -> List<Text> {
   List.filled_by(count, number => "{prefix}{number}")
@@ -23,7 +30,47 @@ fn thresholds() -> Workload {
   Workload { title: "thresholds", dimensions: [("level", steps), ("difficulty", steps)], rules }
 }
 
-fn Workload.setting(self) -> Setting<Int> { Setting(Dimensions(@dimensions), @rules, equal) }
+// Just one of these many rules matches.
+fn cells() -> Workload {
+  side = numbered("", 150)
+  rules = List.filled_by(150 * 150, at => {
+    Rule { name: "{at}", when: [("x", [side[at / 150]]), ("y", [side[at % 150]])], value: at }
+  })
+
+  Workload { title: "cells", dimensions: [("x", side), ("y", side)], rules }
+}
+
+// These all match and none is more specific than another, so the precedence has to decide.
+fn staircase() -> Workload {
+  steps = numbered("", 200)
+  rules = List.filled_by(200, at => {
+    Rule { name: at.zero_pad(3), when: [("x", steps[at..]), ("y", steps[199 - at..])], value: at }
+  })
+
+  Workload {
+    title: "a staircase",
+    dimensions: [("x", steps), ("y", steps)],
+    rules,
+    precedence: ["x"],
+  }
+}
+
+// Declares more dimensions at random places. Some are optional, and all lead any precedence.
+fn Workload.padded(self, edit rng: random.Rng, count: Size, size: Size) -> Workload {
+  var padded = Workload { ..self, title: "{@title}, with {count} more of {size} values" }
+  for name in numbered("unmentioned ", count) {
+    padded.dimensions.insert(rng.below(padded.dimensions.size + 1), (name, numbered("", size)))
+    if rng.below(2) == 0 { padded.optional.push(name) }
+    if not @precedence.is_empty() { padded.precedence.insert(0, name) }
+  }
+
+  padded
+}
+
+fn Workload.setting(self) -> Setting<Int> {
+  dimensions = Dimensions(@dimensions).with_optional(@optional)
+  Setting(dimensions, @rules, equal).with_precedence(@precedence)
+}
 
 fn Workload.last_context(self) -> Context {
   @dimensions.map(((name, values)) => (name, values[values.size - 1]))
@@ -69,5 +116,12 @@ fn main() {
     var padded = Workload { ..plain, title: "{plain.title}, with tenants at {place}" }
     padded.dimensions.insert(place, ("tenant", numbered("t", 20_000)))
     check(plain, padded)
+  }
+
+  var rng = random.new(1)
+  for workload in [thresholds(), cells(), staircase()] {
+    for (count, size) in [(1, 20_000), (5, 5000), (200, 2)] {
+      check(workload, workload.padded(edit rng, count, size))
+    }
   }
 }
