@@ -25,6 +25,7 @@ The *winners* in a context are the matching rules that no matching rule beats. W
 17. A rule with a condition on a dimension never matches a context that leaves that dimension out, even if the condition lists every value.
 18. Only a dimension that I marked as optional can be left out. An empty text is a value like any other, and doesn't leave one out.
 19. An error's message is one line with no control characters, whatever text it was given. The error itself holds the exact text.
+20. A dimension that no rule mentions doesn't multiply the time of a lookup or an explanation. It only has to be read from the context.
 
 ## Other rules that a user would notice
 - Names are compared byte for byte, so "EU" and "eu" are different values.

@@ -259,16 +259,25 @@ internal fn Dimensions.name_of(self, dimension: Size) -> Text {
   @names.key_at(dimension)
 }
 
+// Returns all the points that there are.
+internal fn Dimensions.space(self) -> Region {
+  claim result.allowed.size == @count()
+  claim every point: Point { result.has_point(point) == @has_point(point) }
+
+  Region { allowed: List.filled_by(@names.size, dimension => @all_numbers(dimension)) }
+}
+
 // Returns the points that meet all the conditions. A dimension with no condition allows any value,
 // and if it's optional, may be left out.
 internal fn Dimensions.region_of(self, conditions: [Subset]) -> Region fails NameError {
   claim succeeds == @accepts_conditions(conditions)
   claim if succeeds { result.allowed.size == @count() }
+  claim if succeeds { result.is_part_of(@space()) }
   claim if succeeds {
     every point: Point { result.has_point(point) == @matches(conditions, point) }
   }
 
-  var allowed = List.filled_by(@names.size, dimension => @all_numbers(dimension))
+  var allowed = @space().allowed
   var is_given = List.filled(@names.size, false)
   for at, (name, values) in conditions {
     invariant every dimension in 0..@names.size {

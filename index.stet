@@ -1,8 +1,9 @@
 // Finds the rules that may overlap a region, without comparing each one with it. A rule is a
-// position in a list of regions.
+// position in a list of scopes.
 
 import bitset { BitSet }
-import ./region { Point, Region, have_dimensions }
+import ./region { Point, Region }
+import ./scope { Scope }
 
 // Each value costs a pass over a set of rules. So a dimension in which a region allows more values
 // than this isn't used to narrow the rules down. That only affects the time.
@@ -12,11 +13,12 @@ const most_values = 16
 // could be too broad to index and yet not overlap.
 const values_per_listed = 64
 
-pub type Index { pub readonly regions: [Region], columns: List<Column> }
-  claim have_dimensions(@regions, @columns.size)
+pub type Index { pub readonly scopes: [Scope], pub readonly space: Region, columns: List<Column> }
+  claim @columns.size == @space.allowed.size
+  claim every scope in @scopes { identical(scope.space, @space) }
   claim every dimension in 0..@columns.size {
-    every rule in 0..@regions.size {
-      @columns[dimension].lists(rule, @regions[rule].allowed[dimension])
+    every rule in 0..@scopes.size {
+      @columns[dimension].lists(rule, @scopes[rule].region.allowed[dimension])
     }
   }
 
@@ -33,25 +35,31 @@ spec fn Column.lists_under(self, rule: Int, value: Size) -> Bool {
   @broad.has(rule) or (@by_value.get(value) is some(rules) and rules.has(rule))
 }
 
-pub fn Index.new(regions: [Region], dimension_count: Size) -> Index {
-  proved require have_dimensions(regions, dimension_count)
-  claim identical(result.regions, regions)
-  claim result.dimension_count() == dimension_count
+pub fn Index.new(scopes: [Scope], take space: Region) -> Index {
+  proved require every scope in scopes { identical(scope.space, space) }
+  claim identical(result.scopes, scopes) and identical(result.space, old space)
 
-  columns = List.filled_by(dimension_count, dimension => column_of(regions, dimension))
-  Index { regions, columns }
+  columns = List.filled_by(space.allowed.size, dimension => column_of(scopes, space, dimension))
+  Index { scopes, space, columns }
 }
 
 pub fn Index.dimension_count(self) -> Size { @columns.size }
 
-fn column_of(regions: [Region], dimension: Size) -> Column {
-  proved require every region in regions { dimension < region.allowed.size }
-  claim every rule in 0..regions.size { result.lists(rule, regions[rule].allowed[dimension]) }
+fn column_of(scopes: [Scope], space: Region, dimension: Size) -> Column {
+  proved require dimension < space.allowed.size
+  proved require every scope in scopes { identical(scope.space, space) }
+  claim every rule in 0..scopes.size { result.lists(rule, scopes[rule].region.allowed[dimension]) }
 
-  highest = regions.filter_map(region => region.allowed[dimension].last()).max() else 0
-  limit = max(most_values, highest / values_per_listed)
+  limit = max(most_values, space.allowed[dimension].count() / values_per_listed)
   var column = Column { limit, broad: BitSet.new(), by_value: Map() }
-  for rule, region in regions { column.add(rule, region.allowed[dimension]) }
+  for rule, scope in scopes {
+    if scope.condition_on(dimension) is some(condition) {
+      column.add(rule, condition.values)
+    } else {
+      column.broad.add(rule)
+    }
+  }
+
   column
 }
 
@@ -84,18 +92,19 @@ fn Column.add(edit self, rule: Size, values: BitSet) {
 pub fn Index.near(self, region: Region) -> BitSet {
   require region.allowed.size == @dimension_count()
   claim every rule: Size {
-    if result.has(rule) { rule < @regions.size }
+    if result.has(rule) { rule < @scopes.size }
   }
 
-  claim every rule in 0..@regions.size {
+  claim every rule in 0..@scopes.size {
     every point: Point {
-      if region.has_point(point) and @regions[rule].has_point(point) { result.has(rule) }
+      if region.has_point(point) and @scopes[rule].has_point(point) { result.has(rule) }
     }
   }
 
-  var near = BitSet.new().complement(@regions.size)
+  var near = BitSet.new().complement(@scopes.size)
   for dimension, column in @columns {
     values = region.allowed[dimension]
+    if values.is_empty() { return BitSet.new() }
     if values.count() <= column.limit { near.retain_all(column.under_any(values)) }
   }
 

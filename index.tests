@@ -1,13 +1,16 @@
-import ./region_samples { Sample, region_of }
+import ./region_samples { Sample, all_points, is_in, region_of, space_of }
 
 test "where rules allow few values, those that are near are just those that overlap" (
   samples: List<Sample>,
 ) {
-  regions = samples.map(sample => sample.region())
-  index = Index(regions, 3)
-  for region in regions {
-    near = index.near(region)
-    for other in 0..regions.size { expect near.has(other) == regions[other].overlaps(region) }
+  scopes = samples.map(sample => sample.scope())
+  index = Index(scopes, space_of(3, 3))
+  for sample in samples {
+    near = index.near(sample.region())
+    points = all_points().filter(point => is_in(point, sample.region()))
+    for other, scope in scopes {
+      expect near.has(other) == points.any(point => scope.contains(point))
+    }
   }
 }
 
@@ -20,7 +23,9 @@ test "a rule that allows many values is near every rule, unless another dimensio
     region_of([[100], [0]]),
   ]
 
-  index = Index(regions, 2)
+  space = space_of(2, 101)
+  scopes = regions.map(region => Scope(region, space))
+  index = Index(scopes, space)
   expect index.near(regions[0]).list() == [0, 1, 3]
   expect index.near(regions[1]).list() == [0, 1]
 }
@@ -31,6 +36,8 @@ test "in a large dimension, a rule may allow more values and still be told apart
     region_of([List.filled_by(size, at => Size(group * size + at))])
   })
 
-  index = Index(regions, 1)
+  space = space_of(1, size * regions.size)
+  scopes = regions.map(region => Scope(region, space))
+  index = Index(scopes, space)
   for rule, region in regions { expect index.near(region).list() == [rule] }
 }

@@ -1,7 +1,8 @@
-// Which of two rules beats the other, where they both match. A rule is its region here.
+// Which of two rules beats the other, where they both match.
 
 import bitset { BitSet }
-import ./region { Region, left_out, subset_is_within }
+import ./region { Region, subset_is_within }
+import ./scope { Scope, mentions, share_a_space }
 
 // The numbers of some dimensions, weightiest first.
 pub type Precedence = List<Size>
@@ -30,57 +31,75 @@ pub spec fn is_reason(a: Region, b: Region, precedence: [Size], reason: Advantag
 pub spec fn is_ahead_at(a: Region, b: Region, precedence: [Size], place: Int) -> Bool {
   0 <= place < precedence.size
     and (every earlier in 0..place { are_level_in(a, b, precedence[earlier]) })
-    and is_within_in(a, b, precedence[place])
-    and not is_within_in(b, a, precedence[place])
+    and a.has_values_within(b, precedence[place])
+    and not b.has_values_within(a, precedence[place])
 }
 
 spec fn are_level_in(a: Region, b: Region, dimension: Int) -> Bool {
-  is_within_in(a, b, dimension) and is_within_in(b, a, dimension)
+  a.has_values_within(b, dimension) and b.has_values_within(a, dimension)
 }
 
-// In this dimension, b allows each value that a does. Being left out isn't a value.
-spec fn is_within_in(a: Region, b: Region, dimension: Int) -> Bool {
-  0 <= dimension < a.allowed.size and dimension < b.allowed.size and every value: Size {
-    if value != left_out and a.allowed[dimension].has(value) { b.allowed[dimension].has(value) }
+// Under either precedence, the same rules beat one another, and for the same reasons.
+pub spec fn rank_alike(scopes: [Scope], one: [Size], other: [Size]) -> Bool {
+  every a in scopes {
+    every b in scopes {
+      beats(a.region, b.region, one) == beats(a.region, b.region, other)
+        and every reason: Advantage {
+          is_reason(a.region, b.region, one, reason) == is_reason(a.region, b.region, other, reason)
+        }
+    }
   }
 }
 
 // Returns why a beats b, or none if it doesn't. That's only exact if neither is empty, which is
 // enough, since an empty one matches no context.
-pub fn advantage(a: Region, b: Region, precedence: [Size]) -> Advantage? {
-  require a.allowed.size == b.allowed.size
-  require precedence.all(dimension => dimension < a.allowed.size)
-  claim if a.is_inhabited() and b.is_inhabited() { (result is not none) == beats(a, b, precedence) }
-  claim if a.is_inhabited() and b.is_inhabited() and result is some(reason) {
-    is_reason(a, b, precedence, reason)
+pub fn advantage(a: Scope, b: Scope, precedence: [Size]) -> Advantage? {
+  require precedence.all(dimension => dimension < a.dimension_count)
+  proved require identical(a.space, b.space)
+  spec are_inhabited = a.region.is_inhabited() and b.region.is_inhabited()
+
+  claim if are_inhabited {
+    (result is not none) == beats(a.region, b.region, precedence)
   }
 
-  claim if result is some(:dimension(dimension)) { dimension < a.allowed.size }
+  claim if are_inhabited and result is some(reason) {
+    is_reason(a.region, b.region, precedence, reason)
+  }
+
+  claim if result is some(:dimension(dimension)) { dimension < a.dimension_count }
 
   if a.is_narrower_than(b) { return :more_specific }
 
   // If b is the narrower, a has all of b's values in every dimension, so it can't win below.
-  proof subset_is_within(b, a)
-  for place, dimension in precedence {
-    invariant every earlier in 0..place { are_level_in(a, b, precedence[earlier]) }
+  proof subset_is_within(b.region, a.region)
 
-    if not has_values(b.allowed[dimension], a.allowed[dimension]) { return none }
-    if not has_values(a.allowed[dimension], b.allowed[dimension]) { return :dimension(dimension) }
+  // A precedence compares just the declared values, so a rule gains nothing by listing them all.
+  for place, dimension in precedence {
+    invariant every earlier in 0..place { are_level_in(a.region, b.region, precedence[earlier]) }
+
+    if not a.has_values_within(b, dimension) { return none }
+    if not b.has_values_within(a, dimension) { return :dimension(dimension) }
   }
 
   none
 }
 
-// A precedence compares just the declared values, so a rule gains nothing by listing them all.
-fn has_values(whole: BitSet, part: BitSet) -> Bool {
-  claim result == every value: Size {
-    if value != left_out and part.has(value) { whole.has(value) }
+// Drops the dimensions that no rule mentions, since every two rules are level in those.
+pub fn without_unmentioned(precedence: [Size], scopes: [Scope]) -> Precedence {
+  proved require share_a_space(scopes)
+  proved require every scope in scopes {
+    every dimension in precedence { dimension < scope.dimension_count }
   }
 
-  if whole.has(left_out) or not part.has(left_out) { return whole.has_all(part) }
-  var values = copy part
-  values.remove(left_out)
-  whole.has_all(values)
+  claim result.all(dimension => precedence.has(dimension))
+  claim rank_alike(scopes, precedence, result)
+
+  var mentioned = BitSet.new()
+  for scope in scopes {
+    for condition in scope.conditions { mentioned.add(condition.dimension) }
+  }
+
+  precedence.filter(dimension => mentioned.has(dimension))
 }
 
 // Among the rules that match a point, none beats itself, and beating is transitive.

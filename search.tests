@@ -1,12 +1,13 @@
 import random
-import ./region_samples { Sample, all_points, region_of }
+import ./region_samples { Sample, all_points, is_in, region_of, space_of }
 
 fn outside_all(region: Region, covers: [Region]) -> Point? {
-  uncovered_point(region, covers, List.filled_by(covers.size, cover => Size(cover)))
+  scopes = covers.map(cover => Scope(cover, space_of(region.allowed.size, 3)))
+  uncovered_point(region, scopes, List.filled_by(covers.size, cover => Size(cover)))
 }
 
 fn check_against_every_point(region: Region, covers: [Region]) {
-  free = all_points().filter(p => region.contains(p) and not covers.any(c => c.contains(p)))
+  free = all_points().filter(p => is_in(p, region) and not covers.any(c => is_in(p, c)))
   if outside_all(region, covers) is some(point) {
     expect free.has(point)
   } else {

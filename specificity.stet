@@ -13,10 +13,11 @@ part proofs/shuffles, proofs/winners
 
 import ./dimensions as naming
 import ./index { Index }
-import ./precedence { Precedence }
+import ./precedence { Precedence, rank_alike, without_unmentioned }
 import ./quoting { quoted }
 import ./ranking { Defeat }
-import ./region { Point, Region }
+import ./region { Point }
+import ./scope { Scope }
 
 // Your dimensions, each with its values. Any number of settings can use the same ones.
 pub type Dimensions = naming.Dimensions
@@ -95,23 +96,26 @@ Conflict<Value: Owned + Shown> is Shown {
 }
 
 // One setting's rules. They're kept in order of name, so that nothing can depend on the order in
-// which they were declared. Each has its region at the same position.
+// which they were declared. Each has its scope at the same position.
 pub type Setting<Value: Owned + Copy> {
   dimensions: Dimensions,
   rules: List<Rule<Value>>,
-  regions: List<Region>,
+  scopes: List<Scope>,
   precedence: Precedence,
   are_equal: fn(Value, Value) -> Bool,
 }
-  where regions.size == rules.size
-    and regions.all(region => region.allowed.size == dimensions.count())
+  where scopes.size == rules.size
+    and scopes.all(scope => scope.dimension_count == dimensions.count())
     and precedence.all(dimension => dimension < dimensions.count())
   claim every rule in 0..@rules.size {
-    @dimensions.region_of(@rules[rule].when) returns region and identical(@regions[rule], region)
+    @dimensions.region_of(@rules[rule].when) returns region
+      and region.is_part_of(@dimensions.space())
+      and identical(@scopes[rule], Scope(region, @dimensions.space()))
   }
+  claim every scope in @scopes { identical(scope.space, @dimensions.space()) }
   claim every rule in 0..@rules.size {
     every point: Point {
-      @regions[rule].has_point(point) == @dimensions.matches(@rules[rule].when, point)
+      @scopes[rule].has_point(point) == @dimensions.matches(@rules[rule].when, point)
     }
   }
   claim every later in 0..@rules.size {
@@ -149,13 +153,14 @@ pub fn Setting.new(
     }
   }
 
-  var regions = List<Region>()
+  space = dimensions.space()
+  var scopes = List<Scope>()
   for rule in sorted {
     region = dimensions.region_of(rule.when) catch e { fail :bad_condition(rule.name, e) }
-    regions.push(region)
+    scopes.push(Scope(region, space))
   }
 
-  Setting { dimensions, rules: sorted, regions, precedence: [], are_equal }
+  Setting { dimensions, rules: sorted, scopes, precedence: [], are_equal }
 }
 
 // Returns the setting with these dimensions as its precedence, weightiest first, in place of any
@@ -164,13 +169,17 @@ pub fn Setting.new(
 pub fn Setting.with_precedence(take self, names: [Text]) -> Setting<Value> fails PrecedenceError {
   claim succeeds == (old @dimensions).accepts_precedence(names)
   claim if succeeds {
-    result.dimensions.spells_precedence(names, result.precedence)
+    (any given: Precedence {
+      result.dimensions.spells_precedence(names, given)
+        and rank_alike(result.scopes, given, result.precedence)
+    })
+      and result.precedence.size <= names.size
       and identical(result, Setting { ..old self, precedence: result.precedence })
   }
 
   claim if fails error { (old @dimensions).is_first_bad_entry(names, error) }
 
-  precedence = @dimensions.precedence_of(names)
+  precedence = without_unmentioned(@dimensions.precedence_of(names), @scopes)
   Setting { ..self, precedence }
 }
 
@@ -195,7 +204,7 @@ fn Setting.answer_at(self, point: Point) -> Answer<Value> {
   claim @is_answer_at(result, point)
   claim @goes_by_name(result)
 
-  winners = ranking.winners(@regions, @precedence, point)
+  winners = ranking.winners(@scopes, @precedence, point)
   if winners.is_empty() { return :no_match }
 
   // Every pair is compared, since an equality with a tolerance isn't transitive.
@@ -224,7 +233,7 @@ pub fn Setting.explain(self, context: Context) -> Explanation<Value> fails NameE
   }
 
   point = @dimensions.point_of(context)
-  losers = ranking.defeats(@regions, @precedence, point).map(defeat => @loser(defeat))
+  losers = ranking.defeats(@scopes, @precedence, point).map(defeat => @loser(defeat))
   Explanation { answer: @answer_at(point), losers }
 }
 
@@ -253,7 +262,7 @@ pub fn Setting.audit(self) -> List<Conflict<Value>> {
   claim every conflict in result { @is_written_in_order(conflict) }
   claim are_in_order(result)
 
-  index = Index(@regions, @dimensions.count())
+  index = Index(@scopes, @dimensions.space())
   stronger = ranking.stronger_rules(index, @precedence)
   var conflicts = List<Conflict<Value>>()
   for a in 0..@rules.size {
@@ -301,7 +310,7 @@ pub fn Setting.never_winning(self) -> List<Text> {
     every earlier in 0..later { result[earlier] < result[later] }
   }
 
-  index = Index(@regions, @dimensions.count())
+  index = Index(@scopes, @dimensions.space())
   var names = List<Text>()
   for rule in 0..@rules.size {
     if not ranking.ever_wins(index, @precedence, rule) { names.push(@rules[rule].name) }
@@ -356,7 +365,7 @@ spec fn is_first_mistake<Value: Owned>(
 }
 
 spec fn Setting.wins_at(self, rule: Int, point: [Size]) -> Bool {
-  ranking.wins_at(@regions, @precedence, rule, point)
+  ranking.wins_at(@scopes, @precedence, rule, point)
 }
 
 // Rules a and b are both winners at the point, and they disagree.
@@ -438,11 +447,11 @@ spec fn Setting.tells_of(self, loser: Loser<Value>, defeat: Defeat) -> Bool {
 spec fn Setting.are_losers_at(self, losers: [Loser<Value>], point: [Size]) -> Bool {
   (every loser in losers {
     any defeat: Defeat {
-      @tells_of(loser, defeat) and defeat.holds_at(@regions, @precedence, point)
+      @tells_of(loser, defeat) and defeat.holds_at(@scopes, @precedence, point)
     }
   })
     and (every rule in 0..@rules.size {
-      if ranking.loses_at(@regions, @precedence, rule, point) {
+      if ranking.loses_at(@scopes, @precedence, rule, point) {
         any loser in losers { loser.rule == @rules[rule].name }
       }
     })

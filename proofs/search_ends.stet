@@ -4,80 +4,71 @@ part of search
 
 // How many of the covers' edges run through the region. Taking values away never adds one, and a
 // split takes one away from both halves.
-spec fn cuts(region: Region, regions: [Region]) -> Int {
+spec fn cuts(region: Region, scopes: [Scope]) -> Int {
   claim result >= 0
 
-  regions.sum(cover => cuts_by(region, cover))
+  scopes.sum(cover => cuts_by(region, cover))
 }
 
-spec fn cuts_by(region: Region, cover: Region) -> Int {
+spec fn cuts_by(region: Region, cover: Scope) -> Int {
   claim result >= 0
 
-  range_list(0, region.allowed.size).sum(dimension => Int(is_cut(region, cover, dimension)))
+  cover.conditions.sum(condition => Int(is_cut(region, condition)))
 }
 
 // A piece's two halves each weigh at most a third as much as it does, so each pass of the search
 // makes the stack lighter.
-spec fn Piece.weight(self, regions: [Region]) -> Int {
+spec fn Piece.weight(self, scopes: [Scope]) -> Int {
   claim result >= 1
 
-  Int(3).power(cuts(@region, regions))
+  Int(3).power(cuts(@region, scopes))
 }
 
-// The part has only values that the whole has. Unlike a subset of the points, this says something
-// of an empty region too.
-spec fn is_part_of(part: Region, whole: Region) -> Bool {
-  part.allowed.size == whole.allowed.size and every dimension in 0..part.allowed.size {
-    every value: Size {
-      if part.allowed[dimension].has(value) { whole.allowed[dimension].has(value) }
-    }
-  }
-}
+proof fn part_is_no_heavier(part: Piece, whole: Piece, scopes: [Scope]) {
+  require part.region.is_part_of(whole.region)
+  claim part.weight(scopes) <= whole.weight(scopes)
 
-proof fn part_is_no_heavier(part: Piece, whole: Piece, regions: [Region]) {
-  require is_part_of(part.region, whole.region)
-  claim part.weight(regions) <= whole.weight(regions)
-
-  prove every cover in regions { cuts_by(part.region, cover) <= cuts_by(whole.region, cover) } by {
+  prove every cover in scopes { cuts_by(part.region, cover) <= cuts_by(whole.region, cover) } by {
     part_has_no_more_cuts(part.region, whole.region, cover)
   }
 
-  power_grows_with_exponent(3, cuts(part.region, regions), cuts(whole.region, regions))
+  power_grows_with_exponent(3, cuts(part.region, scopes), cuts(whole.region, scopes))
 }
 
-proof fn half_is_lighter(
-  half: Piece,
-  whole: Piece,
-  regions: [Region],
-  cover: Size,
-  dimension: Size,
-) {
-  require is_part_of(half.region, whole.region) and cover < regions.size
-  require is_cut(whole.region, regions[cover], dimension)
-  require not is_cut(half.region, regions[cover], dimension)
-  claim 3 * half.weight(regions) <= whole.weight(regions)
+proof fn half_is_lighter(half: Piece, whole: Piece, scopes: [Scope], cover: Size) {
+  require half.region.is_part_of(whole.region) and cover < scopes.size
+  require any condition in scopes[cover].conditions {
+    is_cut(whole.region, condition) and not is_cut(half.region, condition)
+  }
 
-  prove every other in regions { cuts_by(half.region, other) <= cuts_by(whole.region, other) } by {
+  claim 3 * half.weight(scopes) <= whole.weight(scopes)
+
+  prove every other in scopes { cuts_by(half.region, other) <= cuts_by(whole.region, other) } by {
     part_has_no_more_cuts(half.region, whole.region, other)
   }
 
+  conditions = scopes[cover].conditions
+  if conditions.find_where(each => is_cut(whole.region, each) and not is_cut(half.region, each))
+      is some(at) {
+    sum_is_less(
+      conditions,
+      at,
+      each => Int(is_cut(half.region, each)),
+      each => Int(is_cut(whole.region, each)),
+    )
+  }
+
   sum_is_less(
-    range_list(0, whole.region.allowed.size),
-    dimension,
-    each => Int(is_cut(half.region, regions[cover], each)),
-    each => Int(is_cut(whole.region, regions[cover], each)),
-  )
-  sum_is_less(
-    regions,
+    scopes,
     cover,
     each => cuts_by(half.region, each),
     each => cuts_by(whole.region, each),
   )
-  power_grows_with_exponent(3, cuts(half.region, regions), cuts(whole.region, regions))
+  power_grows_with_exponent(3, cuts(half.region, scopes), cuts(whole.region, scopes))
 }
 
-proof fn part_has_no_more_cuts(part: Region, whole: Region, cover: Region) {
-  require is_part_of(part, whole)
+proof fn part_has_no_more_cuts(part: Region, whole: Region, cover: Scope) {
+  require part.is_part_of(whole)
   claim cuts_by(part, cover) <= cuts_by(whole, cover)
 }
 

@@ -1,0 +1,169 @@
+// The contexts that a rule matches, kept as just its conditions. So a dimension costs a rule no
+// time or memory unless the rule mentions it.
+
+import bitset { BitSet }
+import ./region { Point, Region, left_out, subset_is_within }
+
+// The values that a rule allows in one dimension. If it lists them all, it only rules out leaving
+// the dimension out.
+pub data Condition { dimension: Size, values: BitSet, lists_all: Bool }
+
+// `region` has the points that the rule matches, and `space` has all the points that there are.
+pub type Scope {
+  pub readonly conditions: List<Condition>,
+  pub readonly dimension_count: Size,
+  pub readonly region: ProofOnly<Region>,
+  pub readonly space: ProofOnly<Region>,
+} where conditions.all(condition => condition.dimension < dimension_count)
+  claim @region.allowed.size == @dimension_count and @region.is_part_of(@space)
+  claim every condition in @conditions { condition.describes(@region, @space) }
+  claim every dimension in 0..@dimension_count {
+    mentions(@conditions, dimension) or @space.is_within_in(@region, dimension)
+  }
+  claim are_in_order(@conditions)
+
+// The condition has the region's values in its dimension, which are fewer than the space's.
+spec fn Condition.describes(self, region: Region, space: Region) -> Bool {
+  @dimension < region.allowed.size
+    and identical(@values, region.allowed[@dimension])
+    and not space.is_within_in(region, @dimension)
+    and @lists_all == space.has_values_within(region, @dimension)
+}
+
+pub spec fn mentions(conditions: [Condition], dimension: Int) -> Bool {
+  any condition in conditions { condition.dimension == dimension }
+}
+
+spec fn are_in_order(conditions: [Condition]) -> Bool {
+  every later in 0..conditions.size {
+    every earlier in 0..later { conditions[earlier].dimension < conditions[later].dimension }
+  }
+}
+
+pub spec fn share_a_space(scopes: [Scope]) -> Bool {
+  every scope in scopes { identical(scope.space, scopes[0].space) }
+}
+
+pub spec fn Scope.has_point(self, point: [Size]) -> Bool { @region.has_point(point) }
+
+// The point meets every condition. For a point of the space, that's the same as `has_point`.
+pub spec fn Scope.admits(self, point: [Size]) -> Bool {
+  every condition in @conditions {
+    condition.dimension < point.size and condition.values.has(point[condition.dimension])
+  }
+}
+
+pub fn Scope.new(region: Region, space: Region) -> Scope {
+  require region.allowed.size == space.allowed.size
+  proved require region.is_part_of(space)
+  claim result.dimension_count == space.allowed.size
+  claim identical(result.region, region) and identical(result.space, space)
+
+  var conditions = List<Condition>()
+  for dimension, values in region.allowed {
+    invariant conditions.all(condition => condition.dimension < dimension)
+
+    all = space.allowed[dimension]
+    if values.has_all(all) { continue }
+    conditions.push(Condition { dimension, values, lists_all: has_values(values, all) })
+  }
+
+  Scope {
+    conditions,
+    dimension_count: region.allowed.size,
+    region: proof_only(region),
+    space: proof_only(space),
+  }
+}
+
+pub fn Scope.contains(self, point: Point) -> Bool {
+  require point.size == @dimension_count
+  proved require @space.has_point(point)
+  claim result == @has_point(point)
+
+  @conditions.all(condition => condition.values.has(point[condition.dimension]))
+}
+
+pub fn Scope.condition_on(self, dimension: Size) -> read Condition? {
+  claim if result is some(found) {
+    found.dimension == dimension and any condition in @conditions { identical(condition, found) }
+  } else {
+    not mentions(@conditions, dimension)
+  }
+
+  found = try @conditions.get(@conditions.partition_point(each => each.dimension < dimension))
+  if found.dimension == dimension { found } else { none }
+}
+
+// Whether each condition allows one of the region's values.
+pub fn Scope.reaches(self, region: Region) -> Bool {
+  require region.allowed.size == @dimension_count
+  claim every point: Point {
+    if region.has_point(point) and @admits(point) { result }
+  }
+
+  @conditions.all(condition => condition.values.has_any(region.allowed[condition.dimension]))
+}
+
+// Returns the points of the region that meet every condition.
+pub fn Scope.part_of(self, take region: Region) -> Region {
+  require region.allowed.size == @dimension_count
+  claim result.allowed.size == @dimension_count
+  claim every point: Point {
+    result.has_point(point) == ((old region).has_point(point) and @admits(point))
+  }
+
+  var allowed = take region.allowed
+  for condition in @conditions { allowed[condition.dimension].retain_all(condition.values) }
+  Region { allowed }
+}
+
+// Whether this scope's points are a strict subset of the other's. Comparing a dimension at a time
+// is only exact if neither is empty. That's enough, since an empty one matches no context.
+pub fn Scope.is_narrower_than(self, other: Scope) -> Bool {
+  proved require identical(@space, other.space)
+  claim if @region.is_inhabited() and other.region.is_inhabited() {
+    result == @region.is_strict_subset_of(other.region)
+  }
+
+  proof subset_is_within(@region, other.region)
+  proof subset_is_within(other.region, @region)
+  @is_within(other) and not other.is_within(self)
+}
+
+fn Scope.is_within(self, other: Scope) -> Bool {
+  proved require identical(@space, other.space)
+  claim result == @region.is_part_of(other.region)
+
+  // Both lists are in order, so one pass finds each of the other's conditions among these.
+  var met = Size(0)
+  for own in @conditions {
+    needed = other.conditions.get(met) else return true
+    if own.dimension < needed.dimension { continue }
+    if own.dimension > needed.dimension or not needed.values.has_all(own.values) { return false }
+    met += 1
+  }
+
+  met == other.conditions.size
+}
+
+// Whether the other allows each declared value that this scope does, in one dimension.
+pub fn Scope.has_values_within(self, other: Scope, dimension: Size) -> Bool {
+  proved require identical(@space, other.space) and dimension < @dimension_count
+  claim result == @region.has_values_within(other.region, dimension)
+
+  needed = other.condition_on(dimension) else return true
+  own = @condition_on(dimension) else return needed.lists_all
+  has_values(needed.values, own.values)
+}
+
+fn has_values(whole: BitSet, part: BitSet) -> Bool {
+  claim result == every value: Size {
+    if value != left_out and part.has(value) { whole.has(value) }
+  }
+
+  if whole.has(left_out) or not part.has(left_out) { return whole.has_all(part) }
+  var values = copy part
+  values.remove(left_out)
+  whole.has_all(values)
+}
