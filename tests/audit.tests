@@ -53,3 +53,30 @@ test "a conflict is found among values past the first 64" {
   conflicts = Setting(Dimensions([("tenant", tenants)]), rules, equal).audit()
   expect conflicts.map(conflict => conflict.context) == [[("tenant", "t150")]]
 }
+
+fn is_within_one(a: Int, b: Int) -> Bool { (a - b).abs() <= 1 }
+
+test "two rules that each agree with a third are still compared with each other" {
+  dimensions = Dimensions([("tenant", ["acme", "bolt"]), ("user", ["ann", "bob"])])
+  rules: List<Rule<Int>> = [
+    rule("acme", 2, [("tenant", ["acme"])]),
+    rule("bolt", 1, [("tenant", ["bolt"])]),
+    rule("ann", 2, [("user", ["ann"])]),
+    rule("bob", 3, [("user", ["bob"])]),
+  ]
+
+  expect Setting(dimensions, rules, is_within_one).audit().map(conflict => "{conflict}")
+    == [`"bob" gives 3 but "bolt" gives 1 when tenant=bolt, user=bob`]
+}
+
+// Subtracting these two values would overflow.
+test "the values of rules that don't overlap aren't compared, however broad the rules are" {
+  levels = List.filled_by(100, number => "{number}")
+  edge = each(0, 1, 50, 99, 100)
+  rules: List<Rule<Int>> = [
+    rule("low", Int.min_value(), [("level", levels[..edge])]),
+    rule("high", Int.max_value(), [("level", levels[edge..])]),
+  ]
+
+  expect Setting(Dimensions([("level", levels)]), rules, is_within_one).audit().is_empty()
+}
