@@ -1,6 +1,7 @@
 // Checks that both searches give the right answer within ten seconds, for kinds of setting that are
 // large but not hard.
 
+import random
 import specificity { Dimensions, Rule, Setting, Subset, equal }
 import tasks
 
@@ -11,6 +12,7 @@ data Case {
   rules: List<Rule<Int>>,
   pairs: List<(Text, Text)> = [],
   silent: List<Text> = [],
+  precedence: List<Text> = [],
 }
 
 fn numbered(prefix: Str, count: Size) -> List<Text> {
@@ -30,8 +32,29 @@ fn Case.with_silent_default(self) -> Case {
   Case { ..self, title: "{@title} and a default", rules, silent: ["default"] }
 }
 
+// Adds a dimension, in which every rule allows the same values.
+fn Case.limited_to(self, name: Str, allowed: Size, declared: Size) -> Case {
+  var limited = Case { ..self, title: "{@title}, for {allowed} of {declared} values of {name}" }
+  limited.dimensions.push((name, numbered("", declared)))
+  for edit each in limited.rules { each.when.push((name, numbered("", allowed))) }
+  limited
+}
+
+// Shuffles the dimensions and their values, and renames the rules that the answers don't name.
+fn Case.disguised(self, edit rng: random.Rng) -> Case {
+  var case = Case { ..self, title: "{@title}, disguised" }
+  rng.shuffle(edit case.dimensions)
+  for edit dimension in case.dimensions { rng.shuffle(edit dimension.1) }
+  named = @silent + @pairs.flat_map(((first, second)) => [first, second])
+  for edit each in case.rules {
+    if not named.has(each.name) { each.name = "{rng.below(1_000_000)} {each.name}" }
+  }
+
+  case
+}
+
 fn Case.check(self) {
-  setting = Setting(Dimensions(@dimensions), @rules, equal)
+  setting = Setting(Dimensions(@dimensions), @rules, equal).with_precedence(@precedence)
   limits = tasks.Limits { cpu: :total(10s) }
   Console.print("{@title}, {@rules.size} rules")
   started = Clock.monotonic()
@@ -49,8 +72,24 @@ fn Case.check(self) {
   if silent != @silent { panic("the wrong rules never win") }
 }
 
-fn main() {
+fn check_allow_lists(edit rng: random.Rng) {
   lists = allow_lists([("tenant", numbered("t", 20_000)), ("user", numbered("u", 20_000))])
   lists.check()
   lists.with_silent_default().check()
+
+  for count in 2..=4 {
+    names = numbered("list ", count)
+    drawn =
+      allow_lists(names.map(name => (name, numbered("{name}/", 21_000 / count + rng.below(1000)))))
+    drawn.with_silent_default().disguised(edit rng).check()
+
+    // The rules are all level in the region, so this precedence decides nothing.
+    regional = drawn.limited_to("region", 1 + rng.below(49), 50)
+    Case { ..regional, precedence: ["region"] }.disguised(edit rng).check()
+  }
+}
+
+fn main() {
+  var rng = random.new(1)
+  check_allow_lists(edit rng)
 }
