@@ -3,7 +3,7 @@
 
 import bitset { BitSet }
 import ./region { Point, Region }
-import ./scope { Scope }
+import ./scope { Scope, mentions }
 
 // Each value costs a pass over a set of rules. So a dimension in which a region allows more values
 // than this isn't used to narrow the rules down. That only affects the time.
@@ -13,17 +13,31 @@ const most_values = 16
 // could be too broad to index and yet not overlap.
 const values_per_listed = 64
 
-pub type Index { pub readonly scopes: [Scope], pub readonly space: Region, columns: List<Column> }
+pub type Index {
+  pub readonly scopes: [Scope],
+  pub readonly space: Region,
+  inhabited: BitSet,
+  columns: List<Column>,
+}
   claim @columns.size == @space.allowed.size
   claim every scope in @scopes { identical(scope.space, @space) }
+  claim every rule: Size {
+    if @inhabited.has(rule) { rule < @scopes.size }
+  }
+  claim every rule in 0..@scopes.size {
+    if @scopes[rule].region.is_inhabited() { @inhabited.has(rule) }
+  }
   claim every dimension in 0..@columns.size {
     every rule in 0..@scopes.size {
       @columns[dimension].lists(rule, @scopes[rule].region.allowed[dimension])
+        and @columns[dimension].mentioning.has(rule)
+          == mentions(@scopes[rule].conditions, dimension)
     }
   }
 
-// For one dimension, the rules that allow each value. One that allows too many is just `broad`.
-data Column { limit: Size, broad: BitSet, by_value: Map<Size, BitSet> }
+// For one dimension, the rules that allow each value. One that allows too many is just `broad`, and
+// so is one that doesn't mention the dimension.
+data Column { limit: Size, mentioning: BitSet, broad: BitSet, by_value: Map<Size, BitSet> }
 
 spec fn Column.lists(self, rule: Int, values: BitSet) -> Bool {
   every value: Size {
@@ -40,7 +54,12 @@ pub fn Index.new(scopes: [Scope], take space: Region) -> Index {
   claim identical(result.scopes, scopes) and identical(result.space, old space)
 
   columns = List.filled_by(space.allowed.size, dimension => column_of(scopes, space, dimension))
-  Index { scopes, space, columns }
+  var inhabited = BitSet.new()
+  for rule, scope in scopes {
+    if scope.reaches(space) { inhabited.add(rule) }
+  }
+
+  Index { scopes, space, inhabited, columns }
 }
 
 pub fn Index.dimension_count(self) -> Size { @columns.size }
@@ -49,11 +68,15 @@ fn column_of(scopes: [Scope], space: Region, dimension: Size) -> Column {
   proved require dimension < space.allowed.size
   proved require every scope in scopes { identical(scope.space, space) }
   claim every rule in 0..scopes.size { result.lists(rule, scopes[rule].region.allowed[dimension]) }
+  claim every rule in 0..scopes.size {
+    result.mentioning.has(rule) == mentions(scopes[rule].conditions, dimension)
+  }
 
   limit = max(most_values, space.allowed[dimension].count() / values_per_listed)
-  var column = Column { limit, broad: BitSet.new(), by_value: Map() }
+  var column = Column { limit, mentioning: BitSet.new(), broad: BitSet.new(), by_value: Map() }
   for rule, scope in scopes {
     if scope.condition_on(dimension) is some(condition) {
+      column.mentioning.add(rule)
       column.add(rule, condition.values)
     } else {
       column.broad.add(rule)
@@ -101,7 +124,7 @@ pub fn Index.near(self, region: Region) -> BitSet {
     }
   }
 
-  var near = BitSet.new().complement(@scopes.size)
+  var near = copy @inhabited
   for dimension, column in @columns {
     values = region.allowed[dimension]
     if values.is_empty() { return BitSet.new() }
@@ -109,6 +132,55 @@ pub fn Index.near(self, region: Region) -> BitSet {
   }
 
   near
+}
+
+// Returns the rules after this one that match any point in common with it.
+pub fn Index.later_overlapping(self, rule: Size) -> BitSet {
+  require rule < @scopes.size
+  claim every other: Size {
+    if result.has(other) { rule < other < @scopes.size }
+  }
+
+  claim every other in rule + 1..@scopes.size {
+    every point: Point {
+      if @scopes[rule].has_point(point) and @scopes[other].has_point(point) { result.has(other) }
+    }
+  }
+
+  var found = @near(@region_of(rule))
+  found.remove_all(BitSet.new().complement(rule + 1))
+  for condition in @scopes[rule].conditions {
+    column = @columns[condition.dimension]
+
+    // `near` has already compared two conditions, unless one of them allows too many values.
+    var unsure = copy found
+    unsure.retain_all(column.mentioning)
+    if not column.broad.has(rule) { unsure.retain_all(column.broad) }
+    for other in unsure.list() {
+      theirs = @scopes[other].condition_on(condition.dimension) else continue
+      if not theirs.values.has_any(condition.values) { found.remove(other) }
+    }
+  }
+
+  found
+}
+
+// Returns the rules that have a condition on the dimension.
+pub fn Index.mentioning(self, dimension: Size) -> read BitSet {
+  require dimension < @dimension_count()
+  claim every rule in 0..@scopes.size {
+    result.has(rule) == mentions(@scopes[rule].conditions, dimension)
+  }
+
+  @columns[dimension].mentioning
+}
+
+pub fn Index.region_of(self, rule: Size) -> Region {
+  require rule < @scopes.size
+  claim result.allowed.size == @dimension_count()
+  claim every point: Point { result.has_point(point) == @scopes[rule].has_point(point) }
+
+  @scopes[rule].part_of(@space)
 }
 
 fn Column.under_any(self, values: BitSet) -> BitSet {

@@ -51,10 +51,14 @@ pub spec fn is_ascending(rules: [Size]) -> Bool {
   }
 }
 
-// `stronger[rule]` has the rules that beat that rule, as far as they match any point in common.
-pub spec fn lists_stronger(scopes: [Scope], precedence: [Size], stronger: [BitSet]) -> Bool {
-  stronger.size == scopes.size and every rule in 0..scopes.size {
-    has_stronger(scopes, precedence, scopes[rule], stronger[rule])
+// Each set has the rules that beat its key, as far as they match any point in common.
+pub spec fn lists_stronger(
+  scopes: [Scope],
+  precedence: [Size],
+  stronger: Map<Size, BitSet>,
+) -> Bool {
+  every rule, others in stronger {
+    rule < scopes.size and has_stronger(scopes, precedence, scopes[rule], others)
   }
 }
 
@@ -191,22 +195,51 @@ pub fn defeats(scopes: [Scope], precedence: [Size], point: Point) -> List<Defeat
   found
 }
 
-// Returns, for each rule, the rules that beat it. An audit works this out once for all pairs.
-pub fn stronger_rules(index: Index, precedence: [Size]) -> List<BitSet> {
-  require precedence.all(dimension => dimension < index.dimension_count())
-  claim lists_stronger(index.scopes, precedence, result)
-
-  List.filled_by(index.scopes.size, rule => rules_that_beat(index, precedence, rule))
-}
-
 fn rules_that_beat(index: Index, precedence: [Size], rule: Size) -> BitSet {
   require rule < index.scopes.size
-  require precedence.all(dimension => dimension < index.dimension_count())
+  proved require precedence.all(dimension => dimension < index.dimension_count())
   claim has_stronger(index.scopes, precedence, index.scopes[rule], result)
 
   scope = index.scopes[rule]
-  near = index.near(scope.part_of(index.space)).list()
-  BitSet.of(near.filter(other => advantage(index.scopes[other], scope, precedence) is not none))
+  others = challengers(index, precedence, rule).list()
+  BitSet.of(others.filter(other => advantage(index.scopes[other], scope, precedence) is not none))
+}
+
+// Returns every rule that overlaps this one and beats it, and perhaps some others. It goes by the
+// dimensions that they mention, so two long lists of rules that merely cross aren't compared.
+fn challengers(index: Index, precedence: [Size], rule: Size) -> BitSet {
+  proved require rule < index.scopes.size
+  proved require precedence.all(dimension => dimension < index.dimension_count())
+  claim every other: Size {
+    if result.has(other) { other < index.scopes.size }
+  }
+
+  claim every other in 0..index.scopes.size {
+    every point: Point {
+      if index.scopes[rule].has_point(point)
+          and index.scopes[other].has_point(point)
+          and beats(index.scopes[other].region, index.scopes[rule].region, precedence) {
+        result.has(other)
+      }
+    }
+  }
+
+  scope = index.scopes[rule]
+  near = index.near(index.region_of(rule))
+
+  // A more specific rule mentions every dimension that this one does.
+  var found = copy near
+  for condition in scope.conditions { found.retain_all(index.mentioning(condition.dimension)) }
+
+  // One that wins by the precedence mentions the dimension that decides, and each weightier one in
+  // which this rule lacks a value.
+  for dimension in precedence {
+    found.add_all(index.mentioning(dimension))
+    if scope.condition_on(dimension) is some(condition) and not condition.lists_all { break }
+  }
+
+  found.retain_all(near)
+  found
 }
 
 // Returns the rules after this one that match any point in common with it, in order.
@@ -222,21 +255,23 @@ pub fn later_overlapping(index: Index, rule: Size) -> List<Size> {
     }
   }
 
-  region = index.scopes[rule].part_of(index.space)
-  index.near(region).list().filter(other => other > rule and index.scopes[other].reaches(region))
+  index.later_overlapping(rule).list()
 }
 
 // Returns a point where rules a and b are both winners, if there is one. That's a point in both
-// their scopes, and in none that beats either.
+// their scopes, and in none that beats either. `stronger` keeps the rules that beat each one, from
+// the first pair that needs them.
 pub fn tied_point(
   index: Index,
   precedence: [Size],
-  stronger: [BitSet],
+  edit stronger: Map<Size, BitSet>,
   a: Size,
   b: Size,
 ) -> Point? {
   proved require a < index.scopes.size and b < index.scopes.size
+  proved require precedence.all(dimension => dimension < index.dimension_count())
   proved require lists_stronger(index.scopes, precedence, stronger)
+  claim lists_stronger(index.scopes, precedence, stronger)
   claim if result is some(point) {
     wins_at(index.scopes, precedence, a, point) and wins_at(index.scopes, precedence, b, point)
   } else {
@@ -247,10 +282,14 @@ pub fn tied_point(
   }
 
   // The search would find this too, but only after listing all that a broad rule gives way to.
-  if stronger[a].has(b) or stronger[b].has(a) { return none }
+  if advantage(index.scopes[a], index.scopes[b], precedence) is not none { return none }
+  if advantage(index.scopes[b], index.scopes[a], precedence) is not none { return none }
+
+  if not stronger.has(a) { stronger[a] = rules_that_beat(index, precedence, a) }
+  if not stronger.has(b) { stronger[b] = rules_that_beat(index, precedence, b) }
 
   // A broad rule may give way to thousands, of which only those near the overlap can matter.
-  overlap = index.scopes[a].part_of(index.scopes[b].part_of(index.space))
+  overlap = index.scopes[a].part_of(index.region_of(b))
   var overriding = copy stronger[a]
   overriding.add_all(stronger[b])
   overriding.retain_all(index.near(overlap))
@@ -261,12 +300,11 @@ pub fn tied_point(
 // beats it.
 pub fn ever_wins(index: Index, precedence: [Size], rule: Size) -> Bool {
   require rule < index.scopes.size
-  require precedence.all(dimension => dimension < index.dimension_count())
+  proved require precedence.all(dimension => dimension < index.dimension_count())
   claim result == any point: Point { wins_at(index.scopes, precedence, rule, point) }
 
   stronger = rules_that_beat(index, precedence, rule).list()
-  search.uncovered_point(index.scopes[rule].part_of(index.space), index.scopes, stronger)
-    is not none
+  search.uncovered_point(index.region_of(rule), index.scopes, stronger) is not none
 }
 
 // If a match beats the rival, a winner does too, since beating is transitive and has no cycles.

@@ -11,6 +11,7 @@ must terminate
 
 part proofs/shuffles, proofs/winners
 
+import bitset { BitSet }
 import ./dimensions as naming
 import ./index { Index }
 import ./precedence { Precedence, rank_alike, without_unmentioned }
@@ -263,8 +264,7 @@ pub fn Setting.audit(self) -> List<Conflict<Value>> {
   claim are_in_order(result)
 
   index = Index(@scopes, @dimensions.space())
-  stronger = ranking.stronger_rules(index, @precedence)
-  var conflicts = List<Conflict<Value>>()
+  var conflicts = List<Conflict<Value>>(), stronger = Map<Size, BitSet>()
   for a in 0..@rules.size {
     invariant every conflict in conflicts {
       every later in a..@rules.size { conflict.first.rule < @rules[later].name }
@@ -285,7 +285,7 @@ pub fn Setting.audit(self) -> List<Conflict<Value>> {
       }
 
       if not @disagree(a, b) { continue }
-      point = ranking.tied_point(index, @precedence, stronger, a, b) else continue
+      point = ranking.tied_point(index, @precedence, edit stronger, a, b) else continue
       context = @dimensions.context_of(point)
       conflicts.push(Conflict { first: @candidate(a), second: @candidate(b), context })
     }

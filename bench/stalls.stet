@@ -82,10 +82,12 @@ fn check_allow_lists(edit rng: random.Rng) {
     drawn =
       allow_lists(names.map(name => (name, numbered("{name}/", 21_000 / count + rng.below(1000)))))
     drawn.with_silent_default().disguised(edit rng).check()
+    drawn.limited_to("region", 1 + rng.below(49), 50).disguised(edit rng).check()
 
-    // The rules are all level in the region, so this precedence decides nothing.
-    regional = drawn.limited_to("region", 1 + rng.below(49), 50)
-    Case { ..regional, precedence: ["region"] }.disguised(edit rng).check()
+    var ranked = Case { ..drawn, title: "{drawn.title} under a ban", precedence: ["status"] }
+    ranked.dimensions.push(("status", ["good", "banned"]))
+    ranked.rules.push(rule("banned", 0, [("status", ["banned"])]))
+    ranked.disguised(edit rng).check()
   }
 }
 
