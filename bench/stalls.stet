@@ -5,7 +5,8 @@ import random
 import specificity { Dimensions, Rule, Setting, Subset, equal }
 import tasks
 
-// A setting, the pairs that its audit has to report, and its rules that never win.
+// A setting, the pairs that its audit has to report, and its rules that never win. Each pair's
+// context has to be within `gap`.
 data Case {
   title: Text,
   dimensions: List<Subset>,
@@ -13,6 +14,7 @@ data Case {
   pairs: List<(Text, Text)> = [],
   silent: List<Text> = [],
   precedence: List<Text> = [],
+  gap: List<Subset> = [],
 }
 
 fn numbered(prefix: Str, count: Size) -> List<Text> {
@@ -25,6 +27,54 @@ fn rule(name: Str, value: Int, when: [Subset]) -> Rule<Int> { Rule { name, when,
 fn allow_lists(dimensions: [Subset]) -> Case {
   rules = dimensions.flat_map(((name, values)) => values.map(one => rule(one, 1, [(name, [one])])))
   Case { title: "{dimensions.size} allow lists", dimensions, rules }
+}
+
+// Two defaults disagree, but the other rules override them everywhere.
+fn settled(title: Str, dimensions: [Subset], rules: List<Rule<Int>>) -> Case {
+  Case {
+    title,
+    dimensions,
+    rules: rules + [rule("a", 1, []), rule("b", 2, [])],
+    silent: ["a", "b"],
+  }
+}
+
+// Takes away a rule without which the two defaults conflict.
+fn Case.without(self, name: Str) -> Case {
+  gap = (@rules.first_where(each => each.name == name) else panic("there's no such rule")).when
+  rules = @rules.filter(each => each.name != name)
+  Case { ..self, title: "{@title}, without {name}", rules, pairs: [("a", "b")], silent: [], gap }
+}
+
+fn flags(count: Size) -> List<Subset> { numbered("f", count).map(flag => (flag, ["on", "off"])) }
+
+fn flagged_tenants(count: Size, flag_count: Size) -> Case {
+  var rules = List<Rule<Int>>()
+  for at, tenant in numbered("t", count) {
+    for state in ["on", "off"] {
+      when: List<Subset> = [("tenant", [tenant]), ("f{at % flag_count}", [state])]
+      rules.push(rule("{tenant} {state}", 3, when))
+    }
+  }
+
+  settled("{count} tenants", flags(flag_count) + [("tenant", numbered("t", count))], rules)
+}
+
+// Declares a dimension, and gives some of its values a rule that has one other condition.
+fn Case.with_crowd(
+  self,
+  name: Str,
+  values: [Text],
+  count: Size,
+  other: fn(Size) -> Subset,
+) -> Case {
+  var case = Case { ..self, title: "{@title}, {count} by {name}" }
+  case.dimensions.push((name, values))
+  for at, value in values[..count] {
+    case.rules.push(rule("{name} {value}", 3, [(name, [value]), other(at)]))
+  }
+
+  case
 }
 
 fn Case.with_silent_default(self) -> Case {
@@ -69,6 +119,12 @@ fn Case.check(self) {
     panic("a conflict's context doesn't show it")
   }
 
+  for conflict in conflicts {
+    if not @gap.all(((name, values)) => values.any(value => conflict.context.has((name, value)))) {
+      panic("a conflict's context is outside the gap")
+    }
+  }
+
   if silent != @silent { panic("the wrong rules never win") }
 }
 
@@ -91,7 +147,21 @@ fn check_allow_lists(edit rng: random.Rng) {
   }
 }
 
+fn check_single_users() {
+  for count in [250, 300, 400, 1000] {
+    case = flagged_tenants(100, 30)
+      .with_crowd("user", numbered("u", 1000), count, at => ("f{at % 30}", ["on"]))
+    case.check()
+    case.without("t7 off").check()
+  }
+
+  var tiered = flagged_tenants(2000, 20)
+  tiered.dimensions.push(("tier", ["free", "pro"]))
+  tiered.with_crowd("user", numbered("u", 5000), 4000, _ => ("tier", ["pro"])).check()
+}
+
 fn main() {
   var rng = random.new(1)
   check_allow_lists(edit rng)
+  check_single_users()
 }
