@@ -77,6 +77,20 @@ fn Case.with_crowd(
   case
 }
 
+// Adds up to three crowds, each of which may or may not have a rule for every one of its values.
+fn Case.with_random_crowds(self, edit rng: random.Rng, shared: [Subset]) -> Case {
+  var case = copy self
+  for name in ["user", "device", "app"][..1 + rng.below(3)] {
+    count = 50 + rng.below(500)
+    case = case.with_crowd(name, numbered("", count + 500 * rng.below(2)), count, _ => {
+      (dimension, values) = shared[rng.below(shared.size)]
+      (dimension, [values[rng.below(values.size)]])
+    })
+  }
+
+  case
+}
+
 fn Case.with_silent_default(self) -> Case {
   rules = @rules + [rule("default", 0, [])]
   Case { ..self, title: "{@title} and a default", rules, silent: ["default"] }
@@ -160,8 +174,17 @@ fn check_single_users() {
   tiered.with_crowd("user", numbered("u", 5000), 4000, _ => ("tier", ["pro"])).check()
 }
 
+fn check_random_crowds(edit rng: random.Rng) {
+  for _ in 0..20 {
+    flag_count = 20 + rng.below(20)
+    tenants = flagged_tenants(50 + rng.below(300), flag_count)
+    tenants.with_random_crowds(edit rng, flags(flag_count)).disguised(edit rng).check()
+  }
+}
+
 fn main() {
   var rng = random.new(1)
   check_allow_lists(edit rng)
   check_single_users()
+  check_random_crowds(edit rng)
 }
