@@ -91,6 +91,36 @@ fn Case.with_random_crowds(self, edit rng: random.Rng, shared: [Subset]) -> Case
   case
 }
 
+// A cell of a decision tree, as the values that it allows in each dimension that it has a condition
+// on.
+type Cell = Map<Text, List<Text>>
+
+fn narrowed(take cell: Cell, dimension: Str, values: [Text]) -> Cell {
+  var narrower = take cell
+  narrower[dimension] = values
+  narrower
+}
+
+fn leaf(number: Int, cell: Cell) -> Rule<Int> {
+  rule("r{number}", 3, cell.map((dimension, values) => (dimension, values)))
+}
+
+fn decision_tree() -> Case {
+  all = numbered("v", 30)
+  var cells = Map.of_pairs([(1, Cell())])
+  for n in 1..=1023 {
+    cell = cells.get(n) else continue
+    values = cell.get("d{n % 30}") else all
+    if values.size < 2 { continue }
+    cut = 1 + n % (values.size - 1)
+    cells[2 * n] = narrowed(cell, "d{n % 30}", values[..cut])
+    cells[2 * n + 1] = narrowed(cell, "d{n % 30}", values[cut..])
+    _ = cells.swap_remove(n)
+  }
+
+  settled("a decision tree", numbered("d", 30).map(name => (name, all)), cells.map(leaf))
+}
+
 fn Case.with_silent_default(self) -> Case {
   rules = @rules + [rule("default", 0, [])]
   Case { ..self, title: "{@title} and a default", rules, silent: ["default"] }
@@ -182,9 +212,15 @@ fn check_random_crowds(edit rng: random.Rng) {
   }
 }
 
+fn check_decision_tree() {
+  decision_tree().check()
+  decision_tree().without("r2047").check()
+}
+
 fn main() {
   var rng = random.new(1)
   check_allow_lists(edit rng)
   check_single_users()
   check_random_crowds(edit rng)
+  check_decision_tree()
 }
