@@ -121,6 +121,33 @@ fn decision_tree() -> Case {
   settled("a decision tree", numbered("d", 30).map(name => (name, all)), cells.map(leaf))
 }
 
+// The tree may be even or lopsided, and may branch on ranges or on any subsets.
+fn random_tree(edit rng: random.Rng, dimension_count: Size, value_count: Size) -> Case {
+  all = numbered("v", value_count)
+  (is_even, has_ranges) = (rng.below(2) == 0, rng.below(2) == 0)
+  var cells: List<Cell> = [Cell()]
+  for _ in 0..2000 {
+    cell = cells.remove(if is_even { 0 } else { rng.below(cells.size) })
+    dimension = "d{rng.below(dimension_count)}"
+    var values = copy (cell.get(dimension) else all)
+    if values.size < 2 {
+      cells.push(cell)
+      continue
+    }
+
+    if not has_ranges { rng.shuffle(edit values) }
+    cut = 1 + rng.below(values.size - 1)
+    cells.push(narrowed(cell, dimension, values[..cut]))
+    cells.push(narrowed(cell, dimension, values[cut..]))
+  }
+
+  settled(
+    "a tree over {dimension_count} dimensions of {value_count} values",
+    numbered("d", dimension_count).map(name => (name, all)),
+    List.filled_by(cells.size, at => leaf(at, cells[at])),
+  )
+}
+
 fn Case.with_silent_default(self) -> Case {
   rules = @rules + [rule("default", 0, [])]
   Case { ..self, title: "{@title} and a default", rules, silent: ["default"] }
@@ -217,10 +244,25 @@ fn check_decision_tree() {
   decision_tree().without("r2047").check()
 }
 
+fn check_random_trees(edit rng: random.Rng) {
+  for _ in 0..3 {
+    for (dimension_count, value_count) in [(30, 30), (5, 200), (30, 2)] {
+      tree = random_tree(edit rng, dimension_count, value_count)
+      tree.disguised(edit rng).check()
+      tree.without("r{rng.below(1000)}").disguised(edit rng).check()
+    }
+
+    tree = decision_tree()
+    tree.disguised(edit rng).check()
+    tree.with_random_crowds(edit rng, tree.dimensions).disguised(edit rng).check()
+  }
+}
+
 fn main() {
   var rng = random.new(1)
   check_allow_lists(edit rng)
   check_single_users()
   check_random_crowds(edit rng)
   check_decision_tree()
+  check_random_trees(edit rng)
 }
