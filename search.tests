@@ -50,3 +50,24 @@ test "it doesn't list the points" {
   everything = region_of(List.filled_by(200, _ => [0, 1]))
   expect outside_all(everything, covers.reversed()) == List.filled(200, Size(0))
 }
+
+test "it's right where dimensions have enough values to be split in many ways" (seed: u64) {
+  var rng = random.new(seed)
+  space = space_of(3, 8)
+  covers = List.filled_by(10 + rng.below(40), _ => {
+    region_of(space.allowed.map(values => values.list().filter(_ => rng.below(5) < 3)))
+  })
+
+  points = List.filled_by(512, n => [n / 64, n / 8 % 8, n % 8].map(value => Size(value)))
+  free = points.filter(point => not covers.any(cover => is_in(point, cover)))
+  scopes = covers.map(cover => Scope(cover, space))
+  found = uncovered_point(space, scopes, List.filled_by(scopes.size, cover => Size(cover)))
+  expect if found is some(point) { free.has(point) } else { free.is_empty() }
+}
+
+test "it still splits when each cover's share of the region is too small for a float" {
+  covers = [Size(0), 1].map(value => region_of(List.filled_by(1100, _ => [value])))
+  expect outside_all(region_of(List.filled_by(1100, _ => [0, 1])), covers) is some(point)
+    and point.has(0)
+    and point.has(1)
+}

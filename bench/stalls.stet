@@ -68,7 +68,7 @@ fn Case.with_crowd(
   count: Size,
   other: fn(Size) -> Subset,
 ) -> Case {
-  var case = Case { ..self, title: "{@title}, {count} by {name}" }
+  var case = Case { ..copy self, title: "{@title}, {count} by {name}" }
   case.dimensions.push((name, values))
   for at, value in values[..count] {
     case.rules.push(rule("{name} {value}", 3, [(name, [value]), other(at)]))

@@ -2,74 +2,76 @@
 
 part of search
 
-// How many of the covers' edges run through the region. Taking values away never adds one, and a
-// split takes one away from both halves.
-spec fn cuts(region: Region, scopes: [Scope]) -> Int {
+// How many values the region allows, in all of its dimensions together.
+spec fn value_count(region: Region) -> Int {
   claim result >= 0
 
-  scopes.sum(cover => cuts_by(region, cover))
+  range_list(0, region.allowed.size).sum(dimension => value_count_in(region, dimension))
 }
 
-spec fn cuts_by(region: Region, cover: Scope) -> Int {
+spec fn value_count_in(region: Region, dimension: Int) -> Int {
   claim result >= 0
 
-  cover.conditions.sum(condition => Int(is_cut(region, condition)))
+  all_sizes().sum(value => Int(allows(region, dimension, value)))
+}
+
+spec fn all_sizes() -> [Int] { range_list(0, (1 << 56) + 1) }
+
+spec fn allows(region: Region, dimension: Int, value: Int) -> Bool {
+  0 <= dimension < region.allowed.size
+    and 0 <= value <= 1 << 56
+    and region.allowed[dimension].has(value)
 }
 
 // A piece's two halves each weigh at most a third as much as it does, so each pass of the search
 // makes the stack lighter.
-spec fn Piece.weight(self, scopes: [Scope]) -> Int {
+spec fn Piece.weight(self) -> Int {
   claim result >= 1
 
-  Int(3).power(cuts(@region, scopes))
+  Int(3).power(value_count(@region))
 }
 
-proof fn part_is_no_heavier(part: Piece, whole: Piece, scopes: [Scope]) {
+proof fn part_is_no_heavier(part: Piece, whole: Piece) {
   require part.region.is_part_of(whole.region)
-  claim part.weight(scopes) <= whole.weight(scopes)
+  claim part.weight() <= whole.weight()
 
-  prove every cover in scopes { cuts_by(part.region, cover) <= cuts_by(whole.region, cover) } by {
-    part_has_no_more_cuts(part.region, whole.region, cover)
-  }
-
-  power_grows_with_exponent(3, cuts(part.region, scopes), cuts(whole.region, scopes))
+  part_has_no_more_values(part.region, whole.region)
+  power_grows_with_exponent(3, value_count(part.region), value_count(whole.region))
 }
 
-proof fn half_is_lighter(half: Piece, whole: Piece, scopes: [Scope], cover: Size) {
-  require half.region.is_part_of(whole.region) and cover < scopes.size
-  require any condition in scopes[cover].conditions {
-    is_cut(whole.region, condition) and not is_cut(half.region, condition)
-  }
+proof fn half_is_lighter(half: Piece, whole: Piece, dimension: Size) {
+  require half.region.is_part_of(whole.region) and dimension < whole.region.allowed.size
+  require not whole.region.is_within_in(half.region, dimension)
+  claim 3 * half.weight() <= whole.weight()
 
-  claim 3 * half.weight(scopes) <= whole.weight(scopes)
-
-  prove every other in scopes { cuts_by(half.region, other) <= cuts_by(whole.region, other) } by {
-    part_has_no_more_cuts(half.region, whole.region, other)
-  }
-
-  conditions = scopes[cover].conditions
-  if conditions.find_where(each => is_cut(whole.region, each) and not is_cut(half.region, each))
-      is some(at) {
+  part_has_no_more_values(half.region, whole.region)
+  prove every lost: Size {
+    if allows(whole.region, dimension, lost) and not allows(half.region, dimension, lost) {
+      value_count_in(half.region, dimension) < value_count_in(whole.region, dimension)
+    }
+  } by {
     sum_is_less(
-      conditions,
-      at,
-      each => Int(is_cut(half.region, each)),
-      each => Int(is_cut(whole.region, each)),
+      all_sizes(),
+      lost,
+      value => Int(allows(half.region, dimension, value)),
+      value => Int(allows(whole.region, dimension, value)),
     )
   }
 
   sum_is_less(
-    scopes,
-    cover,
-    each => cuts_by(half.region, each),
-    each => cuts_by(whole.region, each),
+    range_list(0, whole.region.allowed.size),
+    dimension,
+    each => value_count_in(half.region, each),
+    each => value_count_in(whole.region, each),
   )
-  power_grows_with_exponent(3, cuts(half.region, scopes), cuts(whole.region, scopes))
+  power_grows_with_exponent(3, value_count(half.region), value_count(whole.region))
 }
 
-proof fn part_has_no_more_cuts(part: Region, whole: Region, cover: Scope) {
+proof fn part_has_no_more_values(part: Region, whole: Region) {
   require part.is_part_of(whole)
-  claim cuts_by(part, cover) <= cuts_by(whole, cover)
+  claim every dimension in 0..whole.allowed.size {
+    value_count_in(part, dimension) <= value_count_in(whole, dimension)
+  }
 }
 
 proof fn sum_is_less<T: Exact>(items: [T], at: Int, low: fn(T) -> Int, high: fn(T) -> Int) {

@@ -82,3 +82,28 @@ fn check_audit_among_bystanders(seed: u64) {
 test "rules that have no bearing on a conflict don't multiply a search's time" {
   check_audit_among_bystanders(u64(each(0..40)))
 }
+
+// It would take hours to find that 15 pigeons don't fit in 14 holes.
+test "a search leaves a hard puzzle if a few other rules settle the defaults" {
+  holes = List.filled_by(14, hole => "{hole}")
+  var declared: List<Subset> = List.filled_by(15, pigeon => ("{pigeon}", holes))
+  var rules: List<Rule<Int>> = [Rule { name: "a", value: 1 }, Rule { name: "b", value: 2 }]
+  for second in 0..15 {
+    for first in 0..second {
+      for hole in holes {
+        when: List<Subset> = [("{first}", [hole]), ("{second}", [hole])]
+        rules.push(Rule { name: "{first} {second} {hole}", when, value: 3 })
+      }
+    }
+  }
+
+  declared.extend([("region", ["us", "eu", "uk"]), ("tier", ["free", "pro"])])
+  for region in ["us", "eu", "uk"] {
+    for tier in ["free", "pro"] {
+      when: List<Subset> = [("region", [region]), ("tier", [tier])]
+      rules.push(Rule { name: "{tier} in {region}", when, value: 3 })
+    }
+  }
+
+  expect Setting(Dimensions(declared), rules, equal).audit().is_empty()
+}
