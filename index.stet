@@ -3,7 +3,7 @@
 
 import bitset { BitSet }
 import ./region { Point, Region }
-import ./scope { Scope, mentions }
+import ./scope { Condition, Scope, mentions }
 
 // Each value costs a pass over a set of rules. So a dimension in which a region allows more values
 // than this isn't used to narrow the rules down. That only affects the time.
@@ -75,6 +75,11 @@ fn column_of(scopes: [Scope], space: Region, dimension: Size) -> Column {
   limit = max(most_values, space.allowed[dimension].count() / values_per_listed)
   var column = Column { limit, mentioning: BitSet.new(), broad: BitSet.new(), by_value: Map() }
   for rule, scope in scopes {
+    invariant every other in 0..scopes.size {
+      column.mentioning.has(other)
+        == (other < rule and mentions(scopes[other].conditions, dimension))
+    }
+
     if scope.condition_on(dimension) is some(condition) {
       column.mentioning.add(rule)
       column.add(rule, condition.values)
@@ -150,16 +155,39 @@ pub fn Index.later_overlapping(self, rule: Size) -> BitSet {
   var found = @near(@region_of(rule))
   found.remove_all(BitSet.new().complement(rule + 1))
   for condition in @scopes[rule].conditions {
-    column = @columns[condition.dimension]
+    invariant every other in rule + 1..@scopes.size {
+      every point: Point {
+        if @scopes[rule].has_point(point) and @scopes[other].has_point(point) { found.has(other) }
+      }
+    }
 
     // `near` has already compared two conditions, unless one of them allows too many values.
+    column = @columns[condition.dimension]
     var unsure = copy found
     unsure.retain_all(column.mentioning)
     if not column.broad.has(rule) { unsure.retain_all(column.broad) }
-    for other in unsure.list() {
-      theirs = @scopes[other].condition_on(condition.dimension) else continue
-      if not theirs.values.has_any(condition.values) { found.remove(other) }
+    found.remove_all(@excluding(condition, unsure))
+  }
+
+  found
+}
+
+// Returns those of the rules that allow none of the condition's values.
+fn Index.excluding(self, condition: Condition, rules: BitSet) -> BitSet {
+  proved require every rule: Size {
+    if rules.has(rule) { rule < @scopes.size }
+  }
+
+  claim every rule in 0..@scopes.size {
+    every point: Point {
+      if result.has(rule) and @scopes[rule].has_point(point) { not condition.admits(point) }
     }
+  }
+
+  var found = BitSet.new()
+  for rule in rules.iter() {
+    own = @scopes[rule].condition_on(condition.dimension) else continue
+    if not own.values.has_any(condition.values) { found.add(rule) }
   }
 
   found

@@ -1,5 +1,7 @@
 // Which of two rules beats the other, where they both match.
 
+part proofs/level_dimensions
+
 import bitset { BitSet }
 import ./region { Region, subset_is_within }
 import ./scope { Scope, mentions, share_a_space }
@@ -42,40 +44,46 @@ spec fn are_level_in(a: Region, b: Region, dimension: Int) -> Bool {
 // Under either precedence, the same rules beat one another, and for the same reasons.
 pub spec fn rank_alike(scopes: [Scope], one: [Size], other: [Size]) -> Bool {
   every a in scopes {
-    every b in scopes {
-      beats(a.region, b.region, one) == beats(a.region, b.region, other)
-        and every reason: Advantage {
-          is_reason(a.region, b.region, one, reason) == is_reason(a.region, b.region, other, reason)
-        }
-    }
+    every b in scopes { are_ranked_alike(a.region, b.region, one, other) }
+  }
+}
+
+spec fn are_ranked_alike(a: Region, b: Region, one: [Size], other: [Size]) -> Bool {
+  beats(a, b, one) == beats(a, b, other) and every reason: Advantage {
+    is_reason(a, b, one, reason) == is_reason(a, b, other, reason)
   }
 }
 
 // Returns why a beats b, or none if it doesn't. That's only exact if neither is empty, which is
 // enough, since an empty one matches no context.
 pub fn advantage(a: Scope, b: Scope, precedence: [Size]) -> Advantage? {
-  require precedence.all(dimension => dimension < a.dimension_count)
-  proved require identical(a.space, b.space)
-  spec are_inhabited = a.region.is_inhabited() and b.region.is_inhabited()
+  spec are_comparable = identical(a.space, b.space)
+    and a.region.is_inhabited()
+    and b.region.is_inhabited()
+    and every dimension in precedence { dimension < a.dimension_count }
 
-  claim if are_inhabited {
+  claim if are_comparable {
     (result is not none) == beats(a.region, b.region, precedence)
   }
 
-  claim if are_inhabited and result is some(reason) {
+  claim if are_comparable and result is some(reason) {
     is_reason(a.region, b.region, precedence, reason)
   }
 
-  claim if result is some(:dimension(dimension)) { dimension < a.dimension_count }
+  claim if result is some(:dimension(dimension)) { precedence.has(dimension) }
 
   if a.is_narrower_than(b) { return :more_specific }
 
   // If b is the narrower, a has all of b's values in every dimension, so it can't win below.
-  proof subset_is_within(b.region, a.region)
+  prove if are_comparable and b.region.is_subset_of(a.region) { b.region.is_part_of(a.region) } by {
+    subset_is_within(b.region, a.region)
+  }
 
   // A precedence compares just the declared values, so a rule gains nothing by listing them all.
   for place, dimension in precedence {
-    invariant every earlier in 0..place { are_level_in(a.region, b.region, precedence[earlier]) }
+    invariant if are_comparable {
+      every earlier in 0..place { are_level_in(a.region, b.region, precedence[earlier]) }
+    }
 
     if not a.has_values_within(b, dimension) { return none }
     if not b.has_values_within(a, dimension) { return :dimension(dimension) }
@@ -86,20 +94,32 @@ pub fn advantage(a: Scope, b: Scope, precedence: [Size]) -> Advantage? {
 
 // Drops the dimensions that no rule mentions, since every two rules are level in those.
 pub fn without_unmentioned(precedence: [Size], scopes: [Scope]) -> Precedence {
-  proved require share_a_space(scopes)
-  proved require every scope in scopes {
+  spec are_comparable = share_a_space(scopes) and every scope in scopes {
     every dimension in precedence { dimension < scope.dimension_count }
   }
 
   claim result.all(dimension => precedence.has(dimension))
-  claim rank_alike(scopes, precedence, result)
+  claim if are_comparable { rank_alike(scopes, precedence, result) }
 
   var mentioned = BitSet.new()
-  for scope in scopes {
-    for condition in scope.conditions { mentioned.add(condition.dimension) }
+  for at, scope in scopes {
+    invariant every done in scopes[..at] {
+      every condition in done.conditions { mentioned.has(condition.dimension) }
+    }
+
+    mentioned.add_all(BitSet.of(scope.conditions.map(condition => condition.dimension)))
   }
 
-  precedence.filter(dimension => mentioned.has(dimension))
+  kept = precedence.filter(dimension => mentioned.has(dimension))
+  prove every a in scopes {
+    every b in scopes {
+      if are_comparable { are_ranked_alike(a.region, b.region, precedence, kept) }
+    }
+  } by {
+    level_dimensions_can_go(a.region, b.region, precedence, mentioned)
+  }
+
+  kept
 }
 
 // Among the rules that match a point, none beats itself, and beating is transitive.

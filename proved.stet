@@ -122,7 +122,8 @@ pub fn explanation_follows_lookup(setting: Setting<Int>, context: Context) -> Pr
     return proof_only(false)
   }
 
-  proof_only(identical(setting.explain(context).answer, answer))
+  explanation = setting.explain(context)
+  proof_only(identical(explanation.answer, answer))
 }
 
 // No lookup names a rule that's reported as never winning.
@@ -155,6 +156,7 @@ pub fn rule_is_set_aside(setting: Setting<Int>, rule: Text, context: Context) ->
 
   answer = setting.lookup(context)
   losers = setting.explain(context).losers
+  proof specificity.set_aside_rule_misses(setting, rule, context)
   proof_only(not names(answer, rule) and every loser in losers { loser.rule != rule })
 }
 

@@ -3,9 +3,9 @@
 
 import bitset { BitSet }
 import ./index { Index }
-import ./precedence { Advantage, advantage, beating_is_an_order, beats, is_reason }
-import ./region { Point, Region }
-import ./scope { Scope, share_a_space }
+import ./precedence { Advantage, advantage, beating_is_an_order, beats, is_ahead_at, is_reason }
+import ./region { Point, Region, subset_is_within }
+import ./scope { Scope, conditions_decide, conditions_give_the_points, mentions, share_a_space }
 import ./search
 
 // A rule that matches but doesn't win, the first winner that beats it, and why that does.
@@ -45,6 +45,10 @@ pub spec fn Defeat.holds_at(self, scopes: [Scope], precedence: [Size], point: [S
     }
 }
 
+spec fn share_a_space_with(scopes: [Scope], point: [Size]) -> Bool {
+  share_a_space(scopes) and every scope in scopes { scope.space.has_point(point) }
+}
+
 pub spec fn is_ascending(rules: [Size]) -> Bool {
   every later in 0..rules.size {
     every earlier in 0..later { rules[earlier] < rules[later] }
@@ -78,41 +82,55 @@ spec fn has_stronger(scopes: [Scope], precedence: [Size], scope: Scope, stronger
 // Returns the rules that match the point and that no rule which matches it beats, in order.
 pub fn winners(scopes: [Scope], precedence: [Size], point: Point) -> List<Size> {
   require scopes.all(scope => scope.dimension_count == point.size)
-  proved require share_a_space(scopes) and every scope in scopes { scope.space.has_point(point) }
+  spec fits = share_a_space_with(scopes, point)
+
   require precedence.all(dimension => dimension < point.size)
 
   // The next claim implies this one, but is too long to prove an index in an importer's release.
   claim result.all(rule => rule < scopes.size)
-  claim every rule in result { wins_at(scopes, precedence, rule, point) }
-  claim every rule in 0..scopes.size {
-    if wins_at(scopes, precedence, rule, point) { result.has(rule) }
+  claim every rule in result { scopes[rule].admits(point) }
+  claim if fits {
+    every rule in result { wins_at(scopes, precedence, rule, point) }
+  }
+
+  claim if fits {
+    every rule in 0..scopes.size {
+      if wins_at(scopes, precedence, rule, point) { result.has(rule) }
+    }
   }
 
   claim is_ascending(result)
-  claim if any scope in scopes { scope.has_point(point) } { not result.is_empty() } by {
+  claim if fits and any scope in scopes { scope.has_point(point) } { not result.is_empty() } by {
     each_loser_has_a_winner(scopes, precedence, point)
   }
 
   // Rules that don't match are never compared, so each costs a lookup only one test.
-  claim before Scope.is_narrower_than(a, b) { a.has_point(point) and b.has_point(point) }
-  claim before advantage(a, b, _) { a.has_point(point) and b.has_point(point) }
+  claim before Scope.is_narrower_than(a, b) { a.admits(point) and b.admits(point) }
+  claim before advantage(a, b, _) { a.admits(point) and b.admits(point) }
 
   // A precedence only chooses among these, so a setting that has none pays nothing more.
   candidates = most_specific(scopes, point)
   if precedence.is_empty() { return candidates }
 
   proof each_loser_has_a_winner(scopes, precedence, point)
-  prove every rule in 0..scopes.size {
-    if wins_at(scopes, precedence, rule, point) { candidates.has(rule) }
-  }
-
-  prove every rule in candidates {
-    if not wins_at(scopes, precedence, rule, point) {
-      any other in candidates { beats(scopes[other].region, scopes[rule].region, precedence) }
+  prove if fits {
+    every rule in 0..scopes.size {
+      if wins_at(scopes, precedence, rule, point) { candidates.has(rule) }
     }
   }
 
-  prove every rule in candidates { scopes[rule].region.is_inhabited() }
+  prove if fits {
+    every rule in candidates {
+      if not wins_at(scopes, precedence, rule, point) {
+        any other in candidates { beats(scopes[other].region, scopes[rule].region, precedence) }
+      }
+    }
+  }
+
+  prove if fits {
+    every rule in candidates { scopes[rule].region.is_inhabited() }
+  }
+
   candidates.filter(rule => {
     candidates.all(other => advantage(scopes[other], scopes[rule], precedence) is none)
   })
@@ -121,20 +139,33 @@ pub fn winners(scopes: [Scope], precedence: [Size], point: Point) -> List<Size> 
 // Returns the rules that match the point and have no narrower rule that matches it, in order.
 fn most_specific(scopes: [Scope], point: Point) -> List<Size> {
   require scopes.all(scope => scope.dimension_count == point.size)
-  proved require share_a_space(scopes) and every scope in scopes { scope.space.has_point(point) }
+  spec fits = share_a_space_with(scopes, point)
+
   claim result.all(rule => rule < scopes.size)
-  claim every rule in result { is_most_specific_at(scopes, rule, point) }
-  claim every rule in 0..scopes.size {
-    if is_most_specific_at(scopes, rule, point) { result.has(rule) }
+  claim every rule in result { scopes[rule].admits(point) }
+  claim if fits {
+    every rule in result { is_most_specific_at(scopes, rule, point) }
+  }
+
+  claim if fits {
+    every rule in 0..scopes.size {
+      if is_most_specific_at(scopes, rule, point) { result.has(rule) }
+    }
   }
 
   claim is_ascending(result)
 
   var matching = List<Size>()
   for rule, scope in scopes {
-    invariant every found in matching { found < rule and scopes[found].has_point(point) }
-    invariant every done in 0..rule {
-      if scopes[done].has_point(point) { matching.has(done) }
+    invariant every found in matching { found < rule and scopes[found].admits(point) }
+    invariant if fits {
+      every found in matching { scopes[found].has_point(point) }
+    }
+
+    invariant if fits {
+      every done in 0..rule {
+        if scopes[done].has_point(point) { matching.has(done) }
+      }
     }
 
     invariant is_ascending(matching)
@@ -148,42 +179,56 @@ fn most_specific(scopes: [Scope], point: Point) -> List<Size> {
 // Returns the defeat of each rule that matches the point and isn't a winner, in order.
 pub fn defeats(scopes: [Scope], precedence: [Size], point: Point) -> List<Defeat> {
   require scopes.all(scope => scope.dimension_count == point.size)
-  proved require share_a_space(scopes) and every scope in scopes { scope.space.has_point(point) }
+  spec fits = share_a_space_with(scopes, point)
+
   require precedence.all(dimension => dimension < point.size)
   claim result.all(defeat => defeat.loser < scopes.size and defeat.winner < scopes.size)
   claim result.all(defeat => defeat.reason is not :dimension(dimension) or dimension < point.size)
-  claim every defeat in result { defeat.holds_at(scopes, precedence, point) }
-  claim every rule in 0..scopes.size {
-    if loses_at(scopes, precedence, rule, point) {
-      any defeat in result { defeat.loser == rule }
+  claim if fits {
+    every defeat in result { defeat.holds_at(scopes, precedence, point) }
+  }
+
+  claim if fits {
+    every rule in 0..scopes.size {
+      if loses_at(scopes, precedence, rule, point) {
+        any defeat in result { defeat.loser == rule }
+      }
     }
   }
 
-  claim every later in 0..result.size {
-    every earlier in 0..later { result[earlier].loser < result[later].loser }
+  claim if fits {
+    every later in 0..result.size {
+      every earlier in 0..later { result[earlier].loser < result[later].loser }
+    }
   }
 
-  claim before advantage(a, b, _) { a.has_point(point) and b.has_point(point) }
+  claim before advantage(a, b, _) { a.admits(point) and b.admits(point) }
 
   // Beating is transitive, so a rule that any match beats is beaten by one of the winners too.
   proof each_loser_has_a_winner(scopes, precedence, point)
   winning = winners(scopes, precedence, point)
   var found = List<Defeat>()
   for loser, scope in scopes {
-    invariant every defeat in found {
-      defeat.loser < loser and defeat.holds_at(scopes, precedence, point)
+    invariant if fits {
+      every defeat in found {
+        defeat.loser < loser and defeat.holds_at(scopes, precedence, point)
+      }
     }
 
-    invariant every done in 0..loser {
-      if loses_at(scopes, precedence, done, point) {
-        any defeat in found { defeat.loser == done }
+    invariant if fits {
+      every done in 0..loser {
+        if loses_at(scopes, precedence, done, point) {
+          any defeat in found { defeat.loser == done }
+        }
       }
     }
 
     if not scope.contains(point) { continue }
     for at, winner in winning {
-      invariant every earlier in winning[..at] {
-        not beats(scopes[earlier].region, scope.region, precedence)
+      invariant if fits {
+        every earlier in winning[..at] {
+          not beats(scopes[earlier].region, scope.region, precedence)
+        }
       }
 
       reason = advantage(scopes[winner], scope, precedence) else continue
@@ -202,7 +247,23 @@ fn rules_that_beat(index: Index, precedence: [Size], rule: Size) -> BitSet {
 
   scope = index.scopes[rule]
   others = challengers(index, precedence, rule).list()
-  BitSet.of(others.filter(other => advantage(index.scopes[other], scope, precedence) is not none))
+  var stronger = BitSet.new()
+  for at, other in others {
+    invariant every listed: Size {
+      if stronger.has(listed) { listed < index.scopes.size }
+    }
+
+    invariant every done in 0..index.scopes.size {
+      if scope.region.is_inhabited() and index.scopes[done].region.is_inhabited() {
+        stronger.has(done)
+          == (others[..at].has(done) and beats(index.scopes[done].region, scope.region, precedence))
+      }
+    }
+
+    if advantage(index.scopes[other], scope, precedence) is not none { stronger.add(other) }
+  }
+
+  stronger
 }
 
 // Returns every rule that overlaps this one and beats it, and perhaps some others. It goes by the
@@ -224,21 +285,80 @@ fn challengers(index: Index, precedence: [Size], rule: Size) -> BitSet {
     }
   }
 
-  scope = index.scopes[rule]
   near = index.near(index.region_of(rule))
+  var found = may_be_ahead(index, precedence, rule)
+  found.add_all(may_be_narrower(index, rule))
+  found.retain_all(near)
+  found
+}
 
-  // A more specific rule mentions every dimension that this one does.
-  var found = copy near
-  for condition in scope.conditions { found.retain_all(index.mentioning(condition.dimension)) }
+// A more specific rule mentions every dimension that this one does.
+fn may_be_narrower(index: Index, rule: Size) -> BitSet {
+  proved require rule < index.scopes.size
+  spec own = index.scopes[rule]
 
-  // One that wins by the precedence mentions the dimension that decides, and each weightier one in
-  // which this rule lacks a value.
-  for dimension in precedence {
-    found.add_all(index.mentioning(dimension))
-    if scope.condition_on(dimension) is some(condition) and not condition.lists_all { break }
+  claim every other in 0..index.scopes.size {
+    if index.scopes[other].region.is_inhabited()
+        and index.scopes[other].region.is_subset_of(own.region) {
+      result.has(other)
+    }
+  } by {
+    subset_is_within(index.scopes[other].region, own.region)
+    conditions_decide(index.scopes[other], own)
   }
 
-  found.retain_all(near)
+  var found = BitSet.new().complement(index.scopes.size)
+  for condition in index.scopes[rule].conditions {
+    invariant every other in 0..index.scopes.size {
+      if every needed in own.conditions {
+        mentions(index.scopes[other].conditions, needed.dimension)
+      } {
+        found.has(other)
+      }
+    }
+
+    found.retain_all(index.mentioning(condition.dimension))
+  }
+
+  found
+}
+
+// A rule that's ahead of this one in the precedence mentions the dimension that decides, and each
+// weightier one in which this one lacks a value.
+fn may_be_ahead(index: Index, precedence: [Size], rule: Size) -> BitSet {
+  proved require rule < index.scopes.size
+  proved require precedence.all(dimension => dimension < index.dimension_count())
+  spec own = index.scopes[rule].region
+
+  claim every other in 0..index.scopes.size {
+    every place in 0..precedence.size {
+      if is_ahead_at(index.scopes[other].region, own, precedence, place) { result.has(other) }
+    }
+  }
+
+  var found = BitSet.new()
+  for at, dimension in precedence {
+    invariant every other in 0..index.scopes.size {
+      every place in 0..at {
+        if is_ahead_at(index.scopes[other].region, own, precedence, place) { found.has(other) }
+      }
+    }
+
+    found.add_all(index.mentioning(dimension))
+    prove every other in 0..index.scopes.size {
+      found.has(other) or index.space.is_within_in(index.scopes[other].region, dimension)
+    }
+
+    if index.scopes[rule].condition_on(dimension) is some(condition) and not condition.lists_all {
+      prove not index.space.has_values_within(own, dimension)
+      prove every other in 0..index.scopes.size {
+        found.has(other) or not index.scopes[other].region.has_values_within(own, dimension)
+      }
+
+      break
+    }
+  }
+
   found
 }
 
@@ -255,7 +375,8 @@ pub fn later_overlapping(index: Index, rule: Size) -> List<Size> {
     }
   }
 
-  index.later_overlapping(rule).list()
+  // The filter drops nothing, but makes the first claim quick enough for an importer's release.
+  index.later_overlapping(rule).list().filter(other => rule < other < index.scopes.size)
 }
 
 // Returns a point where rules a and b are both winners, if there is one. That's a point in both
@@ -293,7 +414,31 @@ pub fn tied_point(
   var overriding = copy stronger[a]
   overriding.add_all(stronger[b])
   overriding.retain_all(index.near(overlap))
-  search.uncovered_point(overlap, index.scopes, overriding.list())
+  covers = overriding.list()
+  prove every point: Point {
+    overlap.has_point(point)
+      == (index.scopes[a].has_point(point) and index.scopes[b].has_point(point))
+  }
+
+  prove every scope in index.scopes {
+    every point: Point {
+      if overlap.has_point(point) { scope.admits(point) == scope.has_point(point) }
+    }
+  } by {
+    conditions_give_the_points(scope)
+  }
+
+  prove has_stronger(index.scopes, precedence, index.scopes[a], stronger[a])
+  prove has_stronger(index.scopes, precedence, index.scopes[b], stronger[b])
+  prove every point: Point {
+    if overlap.has_point(point) {
+      search.is_covered(index.scopes, covers, point)
+        == not (wins_at(index.scopes, precedence, a, point)
+          and wins_at(index.scopes, precedence, b, point))
+    }
+  }
+
+  search.uncovered_point(overlap, index.scopes, covers)
 }
 
 // Whether the rule is a winner anywhere, which is at a point of its scope that's in none that
@@ -304,6 +449,14 @@ pub fn ever_wins(index: Index, precedence: [Size], rule: Size) -> Bool {
   claim result == any point: Point { wins_at(index.scopes, precedence, rule, point) }
 
   stronger = rules_that_beat(index, precedence, rule).list()
+  prove every scope in index.scopes {
+    every point: Point {
+      scope.has_point(point) == (index.space.has_point(point) and scope.admits(point))
+    }
+  } by {
+    conditions_give_the_points(scope)
+  }
+
   search.uncovered_point(index.region_of(rule), index.scopes, stronger) is not none
 }
 

@@ -48,9 +48,11 @@ pub spec fn Scope.has_point(self, point: [Size]) -> Bool { @region.has_point(poi
 
 // The point meets every condition. For a point of the space, that's the same as `has_point`.
 pub spec fn Scope.admits(self, point: [Size]) -> Bool {
-  every condition in @conditions {
-    condition.dimension < point.size and condition.values.has(point[condition.dimension])
-  }
+  every condition in @conditions { condition.admits(point) }
+}
+
+pub spec fn Condition.admits(self, point: [Size]) -> Bool {
+  @dimension < point.size and @values.has(point[@dimension])
 }
 
 pub fn Scope.new(region: Region, space: Region) -> Scope {
@@ -78,8 +80,8 @@ pub fn Scope.new(region: Region, space: Region) -> Scope {
 
 pub fn Scope.contains(self, point: Point) -> Bool {
   require point.size == @dimension_count
-  proved require @space.has_point(point)
-  claim result == @has_point(point)
+  claim result == @admits(point)
+  claim if @space.has_point(point) { result == @has_point(point) }
 
   @conditions.all(condition => condition.values.has(point[condition.dimension]))
 }
@@ -114,30 +116,54 @@ pub fn Scope.part_of(self, take region: Region) -> Region {
   }
 
   var allowed = take region.allowed
-  for condition in @conditions { allowed[condition.dimension].retain_all(condition.values) }
+  for at, condition in @conditions {
+    invariant every dimension in 0..allowed.size {
+      every value: Size {
+        allowed[dimension].has(value)
+          == ((old region).allowed[dimension].has(value) and every done in 0..at {
+            @conditions[done].dimension != dimension or @conditions[done].values.has(value)
+          })
+      }
+    }
+
+    allowed[condition.dimension].retain_all(condition.values)
+  }
+
   Region { allowed }
 }
 
 // Whether this scope's points are a strict subset of the other's. Comparing a dimension at a time
 // is only exact if neither is empty. That's enough, since an empty one matches no context.
 pub fn Scope.is_narrower_than(self, other: Scope) -> Bool {
-  proved require identical(@space, other.space)
-  claim if @region.is_inhabited() and other.region.is_inhabited() {
+  claim if identical(@space, other.space)
+      and @region.is_inhabited()
+      and other.region.is_inhabited() {
     result == @region.is_strict_subset_of(other.region)
+  } by {
+    subset_is_within(@region, other.region)
+    subset_is_within(other.region, @region)
   }
 
-  proof subset_is_within(@region, other.region)
-  proof subset_is_within(other.region, @region)
   @is_within(other) and not other.is_within(self)
 }
 
 fn Scope.is_within(self, other: Scope) -> Bool {
-  proved require identical(@space, other.space)
-  claim result == @region.is_part_of(other.region)
+  claim if identical(@space, other.space) { result == @region.is_part_of(other.region) }
+
+  proof conditions_decide(self, other)
 
   // Both lists are in order, so one pass finds each of the other's conditions among these.
   var met = Size(0)
-  for own in @conditions {
+  for at, own in @conditions {
+    invariant met <= other.conditions.size
+    invariant every done in 0..met {
+      @region.is_within_in(other.region, other.conditions[done].dimension)
+    }
+
+    invariant met == other.conditions.size or every done in 0..at {
+      @conditions[done].dimension < other.conditions[met].dimension
+    }
+
     needed = other.conditions.get(met) else return true
     if own.dimension < needed.dimension { continue }
     if own.dimension > needed.dimension or not needed.values.has_all(own.values) { return false }
@@ -149,8 +175,9 @@ fn Scope.is_within(self, other: Scope) -> Bool {
 
 // Whether the other allows each declared value that this scope does, in one dimension.
 pub fn Scope.has_values_within(self, other: Scope, dimension: Size) -> Bool {
-  proved require identical(@space, other.space) and dimension < @dimension_count
-  claim result == @region.has_values_within(other.region, dimension)
+  claim if identical(@space, other.space) and dimension < @dimension_count {
+    result == @region.has_values_within(other.region, dimension)
+  }
 
   needed = other.condition_on(dimension) else return true
   own = @condition_on(dimension) else return needed.lists_all
@@ -166,4 +193,24 @@ fn has_values(whole: BitSet, part: BitSet) -> Bool {
   var values = copy part
   values.remove(left_out)
   whole.has_all(values)
+}
+
+// Only b's conditions can keep a from being part of it, and a has to mention their dimensions.
+pub proof fn conditions_decide(a: Scope, b: Scope) {
+  claim if identical(a.space, b.space) {
+    a.region.is_part_of(b.region)
+      == every needed in b.conditions { a.region.is_within_in(b.region, needed.dimension) }
+  }
+
+  claim every needed in b.conditions {
+    if identical(a.space, b.space) and a.region.is_within_in(b.region, needed.dimension) {
+      mentions(a.conditions, needed.dimension)
+    }
+  }
+}
+
+pub proof fn conditions_give_the_points(scope: Scope) {
+  claim every point: Point {
+    scope.has_point(point) == (scope.space.has_point(point) and scope.admits(point))
+  }
 }

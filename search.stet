@@ -249,7 +249,9 @@ fn halves(piece: Piece, split: Split) -> (Piece, Piece) {
 // whole's. An open point then stays open if it's moved into this half, so the other can be skipped.
 fn is_free_of_conditions(half: Piece, whole: Piece, scopes: [Scope], dimension: Size) -> Bool {
   proved require whole.fits(scopes) and half.is_part_of(whole, dimension)
-  claim if result and whole.is_open(scopes) { half.is_open(scopes) }
+  claim if result and whole.is_open(scopes) { half.is_open(scopes) } by {
+    open_point_moves(half, whole, scopes, dimension)
+  }
 
   whole.covers.all(cover => {
     condition = scopes[cover].condition_on(dimension) else return true
@@ -262,4 +264,35 @@ fn Piece.size_in(self, dimension: Size) -> Size {
   proved require dimension < @region.allowed.size
 
   @region.allowed[dimension].count()
+}
+
+proof fn open_point_moves(half: Piece, whole: Piece, scopes: [Scope], dimension: Size) {
+  require whole.fits(scopes) and half.is_part_of(whole, dimension)
+  require every cover in whole.covers {
+    every condition in scopes[cover].conditions {
+      condition.dimension != dimension
+        or not is_way_in(half.region, condition)
+        or not is_way_out(whole.region, condition)
+    }
+  }
+
+  claim if whole.is_open(scopes) { half.is_open(scopes) }
+
+  prove every point: Point {
+    every value: Size {
+      if whole.is_open_at(scopes, point) and half.region.allowed[dimension].has(value) {
+        half.is_open(scopes)
+      }
+    }
+  } by {
+    moved = point.with_item_at(dimension, value)
+    prove half.region.has_point(moved)
+    prove every cover in whole.covers {
+      every condition in scopes[cover].conditions {
+        if condition.admits(moved) { condition.admits(point) }
+      }
+    }
+
+    prove half.is_open_at(scopes, moved)
+  }
 }

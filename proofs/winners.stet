@@ -23,6 +23,17 @@ internal spec fn Setting.sets_aside(self, name: Str, context: [(Text, Text)]) ->
   }
 }
 
+internal proof fn set_aside_rule_misses(setting: Setting<Int>, name: Text, context: Context) {
+  require setting.sets_aside(name, context)
+  claim every point: Point {
+    every rule in 0..setting.rules.size {
+      if setting.dimensions.spells(context, point) and setting.rules[rule].name == name {
+        not setting.scopes[rule].has_point(point)
+      }
+    }
+  }
+}
+
 // A rule that no match beats has no match that's more specific.
 internal proof fn winners_are_most_specific(
   plain: Setting<Int>,
