@@ -155,12 +155,6 @@ pub fn Index.later_overlapping(self, rule: Size) -> BitSet {
   var found = @near(@region_of(rule))
   found.remove_all(BitSet.new().complement(rule + 1))
   for condition in @scopes[rule].conditions {
-    invariant every other in rule + 1..@scopes.size {
-      every point: Point {
-        if @scopes[rule].has_point(point) and @scopes[other].has_point(point) { found.has(other) }
-      }
-    }
-
     // `near` has already compared two conditions, unless one of them allows too many values.
     column = @columns[condition.dimension]
     var unsure = copy found

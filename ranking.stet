@@ -453,8 +453,6 @@ pub fn ever_wins(index: Index, precedence: [Size], rule: Size) -> Bool {
     every point: Point {
       scope.has_point(point) == (index.space.has_point(point) and scope.admits(point))
     }
-  } by {
-    conditions_give_the_points(scope)
   }
 
   search.uncovered_point(index.region_of(rule), index.scopes, stronger) is not none

@@ -313,10 +313,6 @@ pub fn Setting.never_winning(self) -> List<Text> {
   index = Index(@scopes, @dimensions.space())
   var names = List<Text>()
   for rule in 0..@rules.size {
-    invariant every name in names {
-      any done in 0..rule { @rules[done].name == name }
-    }
-
     invariant every other in 0..@rules.size {
       names.has(@rules[other].name)
         == (other < rule and every point: Point { not @wins_at(other, point) })

@@ -43,9 +43,7 @@ proof fn same_dimension_decides(
   last = precedence.last() else return
   before = precedence[..precedence.size - 1]
   same_dimension_decides(a, b, before, kept, decider)
-  last_decides_if_level(a, b, before, last, decider)
   last_decides_if_level(a, b, before.filter(dimension => kept.has(dimension)), last, decider)
-  prove precedence == before + [last]
 }
 
 proof fn last_decides_if_level(a: Region, b: Region, before: [Size], last: Size, decider: Size) {
@@ -55,11 +53,4 @@ proof fn last_decides_if_level(a: Region, b: Region, before: [Size], last: Size,
         and (every dimension in before { are_level_in(a, b, dimension) })
         and a.has_values_within(b, last)
         and not b.has_values_within(a, last)))
-
-  prove every place in 0..before.size {
-    (before + [last])[place] == before[place]
-      and is_ahead_at(a, b, before + [last], place) == is_ahead_at(a, b, before, place)
-  }
-
-  prove (before + [last])[before.size] == last
 }

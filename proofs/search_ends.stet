@@ -44,7 +44,6 @@ proof fn half_is_lighter(half: Piece, whole: Piece, dimension: Size) {
   require not whole.region.is_within_in(half.region, dimension)
   claim 3 * half.weight() <= whole.weight()
 
-  part_has_no_more_values(half.region, whole.region)
   prove every lost: Size {
     if allows(whole.region, dimension, lost) and not allows(half.region, dimension, lost) {
       value_count_in(half.region, dimension) < value_count_in(whole.region, dimension)
