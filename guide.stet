@@ -24,25 +24,27 @@ pub type Guide {
 // The values of a cover's condition that cuts through the region, and that cover's weight.
 data Edge { values: read BitSet, weight: F64 }
 
-// Until there are dead ends to go by, one is shared out among all the covers.
-pub fn Guide.new(dimension_count: Size, scopes: [Scope], covers: [Size]) -> Guide {
-  proved require every cover in covers {
-    cover < scopes.size and scopes[cover].dimension_count == dimension_count
-  }
-
-  claim result.dimension_count() == dimension_count
-
-  var blame = List.filled(dimension_count, 0.0)
-  for cover in covers {
-    for condition in scopes[cover].conditions {
-      blame[condition.dimension] += 1.0 / F64(covers.size)
-    }
-  }
-
-  Guide { blame }
+pub fn Guide.new(dimension_count: Size) -> Guide {
+  Guide { blame: List.filled(dimension_count, 0.0) }
 }
 
 pub fn Guide.dimension_count(self) -> Size { @blame.size }
+
+// There are no dead ends to go by at the first split, so one is shared out among all the covers.
+// That waits until then, because most searches never split.
+pub fn Guide.prepare(edit self, scopes: [Scope], covers: [Size]) {
+  proved require every cover in covers {
+    cover < scopes.size and scopes[cover].dimension_count == @dimension_count()
+  }
+
+  claim @dimension_count() == (old self).dimension_count()
+
+  if @blame.any(blame => blame > 0.0) { return }
+  share = 1.0 / F64(covers.size)
+  for cover in covers {
+    for condition in scopes[cover].conditions { @blame[condition.dimension] += share }
+  }
+}
 
 // Records that this cover had all that was left of a piece.
 pub fn Guide.note_dead_end(edit self, cover: Scope) {

@@ -93,7 +93,7 @@ pub fn uncovered_point(take region: Region, scopes: [Scope], take covers: List<S
 
   spec whole = Piece { region, covers }
 
-  var guide = Guide(region.allowed.size, scopes, covers)
+  var guide = Guide(region.allowed.size)
   var pending: List<Piece> = [Piece { region, covers }]
   while pending.pop() is some(next) {
     decreases pending.sum(waiting => waiting.weight())
@@ -113,6 +113,7 @@ pub fn uncovered_point(take region: Region, scopes: [Scope], take covers: List<S
       continue
     }
 
+    guide.prepare(scopes, piece.covers)
     split = choose_split(piece, scopes, guide)
     (inside, outside) = halves(piece, split)
     if is_free_of_conditions(outside, piece, scopes, split.dimension) {
