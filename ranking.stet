@@ -45,6 +45,7 @@ pub spec fn Defeat.holds_at(self, scopes: [Scope], precedence: [Size], point: [S
     }
 }
 
+// This is always so of a setting's scopes and a context that it accepts.
 spec fn share_a_space_with(scopes: [Scope], point: [Size]) -> Bool {
   share_a_space(scopes) and every scope in scopes { scope.space.has_point(point) }
 }
@@ -82,11 +83,10 @@ spec fn has_stronger(scopes: [Scope], precedence: [Size], scope: Scope, stronger
 // Returns the rules that match the point and that no rule which matches it beats, in order.
 pub fn winners(scopes: [Scope], precedence: [Size], point: Point) -> List<Size> {
   require scopes.all(scope => scope.dimension_count == point.size)
+  require precedence.all(dimension => dimension < point.size)
   spec fits = share_a_space_with(scopes, point)
 
-  require precedence.all(dimension => dimension < point.size)
-
-  // The next claim implies this one, but is too long to prove an index in an importer's release.
+  // A later claim implies this one, but is too long to prove an index in an importer's release.
   claim result.all(rule => rule < scopes.size)
   claim every rule in result { scopes[rule].admits(point) }
   claim if fits {
@@ -179,9 +179,9 @@ fn most_specific(scopes: [Scope], point: Point) -> List<Size> {
 // Returns the defeat of each rule that matches the point and isn't a winner, in order.
 pub fn defeats(scopes: [Scope], precedence: [Size], point: Point) -> List<Defeat> {
   require scopes.all(scope => scope.dimension_count == point.size)
+  require precedence.all(dimension => dimension < point.size)
   spec fits = share_a_space_with(scopes, point)
 
-  require precedence.all(dimension => dimension < point.size)
   claim result.all(defeat => defeat.loser < scopes.size and defeat.winner < scopes.size)
   claim result.all(defeat => defeat.reason is not :dimension(dimension) or dimension < point.size)
   claim if fits {
@@ -196,10 +196,8 @@ pub fn defeats(scopes: [Scope], precedence: [Size], point: Point) -> List<Defeat
     }
   }
 
-  claim if fits {
-    every later in 0..result.size {
-      every earlier in 0..later { result[earlier].loser < result[later].loser }
-    }
+  claim every later in 0..result.size {
+    every earlier in 0..later { result[earlier].loser < result[later].loser }
   }
 
   claim before advantage(a, b, _) { a.admits(point) and b.admits(point) }
@@ -209,10 +207,9 @@ pub fn defeats(scopes: [Scope], precedence: [Size], point: Point) -> List<Defeat
   winning = winners(scopes, precedence, point)
   var found = List<Defeat>()
   for loser, scope in scopes {
+    invariant every defeat in found { defeat.loser < loser }
     invariant if fits {
-      every defeat in found {
-        defeat.loser < loser and defeat.holds_at(scopes, precedence, point)
-      }
+      every defeat in found { defeat.holds_at(scopes, precedence, point) }
     }
 
     invariant if fits {

@@ -97,7 +97,8 @@ Conflict<Value: Owned + Shown> is Shown {
 }
 
 // One setting's rules. They're kept in order of name, so that nothing can depend on the order in
-// which they were declared. Each has its scope at the same position.
+// which they were declared. Each has its scope at the same position. The precedence lacks any
+// dimension that no rule mentions.
 pub type Setting<Value: Owned + Copy> {
   dimensions: Dimensions,
   rules: List<Rule<Value>>,
