@@ -1,7 +1,7 @@
 # Notes
 
 ## Open questions about the spec
-- **Should a rule that lists every value of an optional dimension be more specific than one that doesn't mention it?** It's read as yes, by rule 1, since only the second matches a context that leaves the dimension out. So with tenant optional, a rule for "all the tenants" beats a default. It also no longer loses to a tier's rule for being broader, so a signed-in lookup that had a value can become ambiguous, which the audit reports. Settings with no such rule keep every answer. The other reading is to judge "more specific" by complete contexts alone.
+None.
 
 ## Rules that must always hold
 The *winners* in a context are the matching rules that no matching rule beats. With no precedence, or an empty one, they're the most specific matches. In all of these rules, the *contexts* include those that leave optional dimensions out.
@@ -16,7 +16,7 @@ The *winners* in a context are the matching rules that no matching rule beats. W
 8. An audit, or a search for rules that never win, always ends and never gives up. No call panics, unless my own equality function is at fault.
 9. A lookup, an explanation and the list of rules that never win name each rule once, and an audit each pair once, in order of name.
 10. A lookup or an explanation compares only the rules that match. No call lists every context.
-11. An audit, or a search for rules that never win, isn't held up by rules that don't overlap, or by combinations of rules that have no bearing on its answer.
+11. An audit and a search for rules that never win each come within ten seconds, however the rules are named and the dimensions are ordered, for these settings with no precedence: a few thousand tenants' rules that settle two defaults, beside a few thousand rules for single users; a decision tree of a thousand rules over two defaults; and two allow lists of 20,000 rules that agree, if the equality function is as quick as `==` on numbers. No search is quick on every setting, and README.md lists the kinds that are known to be slow.
 12. A more specific rule beats a broader one. If neither of two rules is more specific, only the first dimension of the precedence in which they allow different values counts, and one beats the other if it allows a strict subset of the other's values there.
 13. A precedence only chooses among the most specific matches, and always leaves at least one. So it never makes a lookup that had a value ambiguous or unmatched.
 14. An explanation has the lookup's answer or its error, and every matching rule that isn't a winner. Each comes with the first winner by name that beats it, and the true reason.
@@ -37,6 +37,6 @@ The *winners* in a context are the matching rules that no matching rule beats. W
 - If the rules have several mistakes, the repeated name that comes first is reported, and if there's none, the mistake in the rule whose name comes first.
 - Giving a setting a precedence may change the example context of a pair that's still reported.
 - A conflict's context lists its dimensions in the order that they were declared. It may leave out optional ones, even if the two rules also conflict where those are given.
-- Being left out isn't a value, so under a precedence, a rule that lists all of an optional dimension's values is level there with one that doesn't mention it.
+- A rule that lists every value of an optional dimension is more specific than one that's the same but doesn't mention it. Being left out isn't a value, so under a precedence the two are level in that dimension.
 - Where an error's message quotes text, it writes `\"`, `\\` and `\n`, and any other control character as in `\u{1b}`. Unicode's line and paragraph separators and its marks that change the direction of text count as control characters.
 - A conflict's line and a loser's line aren't errors, and print my own names and values unescaped.

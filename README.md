@@ -115,7 +115,7 @@ refused: the dimension "tier" needs a value
 
 The rules that have a condition on a dimension that's left out are set aside, and the answer is chosen from the rest as usual. An empty text is a value like any other, and doesn't leave a dimension out.
 
-These contexts count like all the others. So an audit reports a conflict that only shows before sign-in, with a context that has no tenant, and a rule that only wins there isn't in `never_winning`.
+These contexts count like all the others. So an audit reports a conflict that only shows before sign-in, with a context that has no tenant, and a rule that only wins there isn't in `never_winning`. **A dimension that a conflict's line doesn't name is left out, and doesn't stand for any value.** So `"a" gives 1 but "b" gives 2 when tier=free` is about a context with no tenant, and may not hold for any tenant.
 
 They count for "more specific" too, which matters only if a rule lists every value of an optional dimension. A rule that lists every tenant means "anyone who's signed in". It's more specific than a default, and "pro" is no longer more specific than it, so audit again after you mark a dimension. Under a precedence, it's still level in tenant with a rule that doesn't mention tenants.
 
@@ -135,29 +135,45 @@ They count for "more specific" too, which matters only if a rule lists every val
 
 Make a `Setting` for each of your settings, from the same `Dimensions`. Its values can be of any type that can be copied and holds no borrows. `are_equal` is a named function of yours, or `equal` to use `==`. A setting never changes, so its audit stays true. Contexts that no rule matches aren't conflicts.
 
+An error's message is always one line, so it's safe to print even if the context came from a request. Where it quotes a name or a value, it writes a quote as `\"`, a backslash as `\\`, a line feed as `\n`, and any other control character as in `\u{1b}`. The error itself holds the exact text.
+
 ## Speed
 
-A lookup tests each rule once, and then compares only those that match. An explanation costs two to five lookups. An audit finds the pairs of rules that overlap. For each pair that disagrees, it searches the overlap for a context where no rule beats either, as a SAT solver would. `never_winning` makes the same search for each rule. That can take time that's exponential in the number of dimensions, and it has no time limit, so call those two in a test or at startup, and not on each request. To set a limit, call them inside `tasks.isolated` with a `cpu` limit.
+A lookup tests each rule once, and then compares only those that match. A dimension that no rule mentions only has to be read from the context, wherever it's declared. An explanation costs two to five lookups. An audit finds the pairs of rules that overlap. For each pair that disagrees, it searches the overlap for a context where no rule beats either, as a SAT solver would. `never_winning` makes the same search for each rule. That can take time that's exponential in the number of dimensions, and it has no time limit, so call those two in a test or at startup, and not on each request. To set a limit, call them inside `tasks.isolated` with a `cpu` limit.
 
-These times are from [bench/main.stet](bench/main.stet), which peaks at 72 MB.
+These times are from [bench/main.stet](bench/main.stet), which peaks at 67 MB.
 
 | Rules | Lookup | Audit | Never winning |
 |-|-:|-:|-:|
-| 10,100, on a grid of 100 by 100 | 0.03 ms | 0.03 s | 0.02 s |
-| 10,001, over 5,000 tenants | 0.09 ms | 0.03 s | 0.03 s |
-| 20,003, over 20,000 tenants, with a precedence | 0.7 ms | 0.2 s | 0.2 s |
-| The same, with tenant optional | 0.7 ms | 0.2 s | 0.2 s |
-| 4,002, over 2,000 tenants and 20 flags | 0.3 ms | 0.05 s | 0.07 s |
-| 10,002, over two dimensions of 10,000 values | 0.06 ms | 0.04 s | 0.05 s |
-| 1,000 nested ranges | 1 ms | 0.03 s | 0.03 s |
-| 407, in a hard puzzle of 10 dimensions | 0.004 ms | 3 s | 7 s |
+| 10,100, on a grid of 100 by 100 | 0.03 ms | 0.02 s | 0.01 s |
+| 10,001, over 5,000 tenants | 0.06 ms | 0.02 s | 0.01 s |
+| 20,003, over 20,000 tenants, with a precedence | 0.2 ms | 0.1 s | 0.1 s |
+| The same, with tenant optional | 0.2 ms | 0.1 s | 0.1 s |
+| 4,002, over 2,000 tenants and 20 flags | 0.02 ms | 0.02 s | 0.03 s |
+| 10,002, over two dimensions of 10,000 values | 0.05 ms | 0.04 s | 0.04 s |
+| 1,000 nested ranges | 1 ms | 0.02 s | 0.02 s |
+| 407, in a hard puzzle of 10 dimensions | 0.002 ms | 1 s | 2 s |
 
-Four kinds of setting cost much more than their size suggests:
+These are from [bench/stalls.stet](bench/stalls.stet).
 
-- **Thousands of rules that all overlap and disagree.** With a rule for each "level at least x and difficulty at least y", an audit takes 0.03 s for 500 rules and 30 s for 5,000.
+| Rules | Audit | Never winning |
+|-|-:|-:|
+| 1,202, for 100 tenants and 1,000 single users | 0.01 s | 0.02 s |
+| 8,002, for 2,000 tenants and 4,000 single users | 0.07 s | 0.05 s |
+| 984, in a decision tree over 30 dimensions | 0.01 s | 0.01 s |
+| 40,000, in two allow lists that agree | 2 s | 0.2 s |
+
+### Limits
+
+No search is quick on every setting. These kinds are known to cost much more than their size suggests:
+
+- **A hard puzzle, and more so beside thousands of unrelated rules.** With 2,000 rules for tenants beside it, the puzzle above takes up to 3 s to audit, and 5 s in `never_winning`. By itself, the next size up has 552 rules and takes 11 s and 23 s.
+- **20,000 rules over many flags each.** If each sets 18 of 30 flags at random, either call takes under a second. But the nearer that such rules come to covering two defaults, the more they make a hard puzzle. With 10 flags each they take 5 s and 10 s, and with 9, over a minute together. The decision tree above also takes over a minute to audit beside 2,000 random rules over 9 of its dimensions each.
+- **A very long report.** Each conflict holds a whole context. A rule for each of 200 flags, all disagreeing, gives 19,900 conflicts in 0.5 s and 430 MB. For 500 flags it's 124,750 conflicts, 8 s and 5.8 GB.
+- **Thousands of rules that all overlap and disagree.** With a rule for each "level at least x and difficulty at least y", an audit takes 0.08 s for 500 rules and 30 s for 5,000.
+- **Long lists of rules that cross.** Your equality function needn't be transitive, so an audit calls it twice for each pair that overlaps. Two allow lists of 50,000 take 17 s. If a precedence names one of their dimensions, `never_winning` compares each pair too, which takes 2 s for two lists of 5,000 and about a minute or more for two of 20,000.
 - **Many rules over a dimension that has many values.** A rule for each tenant takes 65 MB to audit for 20,000 tenants, and 1.3 GB for 100,000.
-- **Hundreds of matches at once, over hundreds of dimensions.** With a rule for each flag, a lookup takes 3 ms for 200 flags and 60 ms for 500.
-- **A default that thousands of rules cover between them, over many dimensions.** If each of 2,000 tenants has a rule for both values of one of 30 flags, it takes about 0.03 s to find that a rule which they cover never wins, and that adds up over such rules. An audit takes about as long for each two of them that disagree.
+- **A default that thousands of rules cover between them, over many dimensions.** If each of 2,000 tenants has a rule for both values of one of 30 flags, it takes about 0.02 s to find that a rule which they cover never wins, and that adds up over such rules. An audit takes about as long for each two of them that disagree.
 
 ## What's proved
 
@@ -199,8 +215,9 @@ The proofs stop there. They take the claims of Stet's own libraries as given, an
 These are only tested:
 
 - That a lookup or an explanation does no other work on pairs of rules that don't match, and that no call lists contexts. The tests use 64,000 rules, or 200 dimensions.
-- That rules which have no bearing on the answer don't multiply the time of an audit or of `never_winning`, whatever they're named. This doesn't always hold: [REVIEWS.md](REVIEWS.md) has a setting of 500 rules where both calls run for minutes.
-- That those two are quick on tens of thousands of rules if few of them overlap, apart from the last of the costly kinds above.
+- That dimensions which no rule mentions don't double the time of a lookup or an explanation, on settings of 200 to 22,500 rules.
+- That an audit and `never_winning` are quick on the settings in the tables above, and on drawn trees, allow lists and crowds of rules with no bearing on the answer, however they're named and declared.
+- That an error's message is one line with no control characters, from which the texts that it quotes can be read back.
 - That marking dimensions changes no answer in a context that gives them all, unless a rule lists every value of one, and that even then a value can only give way to an ambiguity or to an equal value.
 - That a `NameError` or a `DimensionError` describes a real mistake, and the wording of messages and of a loser's line.
 - That a program which adds this package can be released, even under `must not panic` if it calls neither `audit` nor `never_winning`, and that the examples above print what they show.

@@ -36,11 +36,13 @@ fn main() {
   limit = Setting(Dimensions([("tier", ["free", "pro"])]), rules, equal)
   print_lookup(limit, [("tier", "pro")])
   print_lookup(limit, [])
+  print_lookup(limit, [("tier", "x\"\n")])
 }
 END
 cat > expected <<'END'
 600
 the dimension "tier" needs a value
+the dimension "tier" has no value "x\"\n"
 END
 release_and_compare
 
