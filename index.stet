@@ -75,6 +75,7 @@ fn column_of(scopes: [Scope], space: Region, dimension: Size) -> Column {
   limit = max(most_values, space.allowed[dimension].count() / values_per_listed)
   var column = Column { limit, mentioning: BitSet.new(), broad: BitSet.new(), by_value: Map() }
   for rule, scope in scopes {
+    invariant every done in 0..rule { column.lists(done, scopes[done].region.allowed[dimension]) }
     invariant every other in 0..scopes.size {
       column.mentioning.has(other)
         == (other < rule and mentions(scopes[other].conditions, dimension))
@@ -93,6 +94,7 @@ fn column_of(scopes: [Scope], space: Region, dimension: Size) -> Column {
 
 fn Column.add(edit self, rule: Size, values: BitSet) {
   claim @lists(rule, values)
+  claim identical(@mentioning, old @mentioning)
   claim every other: Size {
     every value: Size {
       if (old self).lists_under(other, value) { @lists_under(other, value) }

@@ -97,6 +97,13 @@ pub fn uncovered_point(take region: Region, scopes: [Scope], take covers: List<S
   var pending: List<Piece> = [Piece { region, covers }]
   while pending.pop() is some(next) {
     decreases pending.sum(waiting => waiting.weight())
+
+    // An importer's release proves this loop again, and can't work these sizes out by itself.
+    invariant guide.dimension_count() == whole.region.allowed.size
+    invariant every waiting in pending {
+      waiting.fits(scopes) and waiting.region.allowed.size == whole.region.allowed.size
+    }
+
     invariant if whole.is_open(scopes) {
       any waiting in pending { waiting.is_open(scopes) }
     }
@@ -139,7 +146,9 @@ fn simplified(take piece: Piece, scopes: [Scope], edit guide: Guide) -> Piece? {
   proved require piece.fits(scopes) and guide.dimension_count() == piece.region.allowed.size
   claim guide.dimension_count() == (old guide).dimension_count()
   claim if result is some(rest) {
-    rest.fits(scopes) and is_partly_in_each(rest.region, scopes, rest.covers)
+    rest.fits(scopes)
+      and rest.region.allowed.size == guide.dimension_count()
+      and is_partly_in_each(rest.region, scopes, rest.covers)
   }
 
   claim if result is some(rest) { rest.weight() <= (old piece).weight() } by {
@@ -251,14 +260,27 @@ fn halves(piece: Piece, split: Split) -> (Piece, Piece) {
 fn is_free_of_conditions(half: Piece, whole: Piece, scopes: [Scope], dimension: Size) -> Bool {
   proved require whole.fits(scopes) and half.is_part_of(whole, dimension)
   claim if result and whole.is_open(scopes) { half.is_open(scopes) } by {
-    open_point_moves(half, whole, scopes, dimension)
+    if result { open_point_moves(half, whole, scopes, dimension) }
   }
 
-  whole.covers.all(cover => {
-    condition = scopes[cover].condition_on(dimension) else return true
-    not condition.values.has_any(half.region.allowed[dimension])
-      or condition.values.has_all(whole.region.allowed[dimension])
-  })
+  whole.covers.all(cover => spares(scopes[cover], half.region, whole.region, dimension))
+}
+
+fn spares(cover: Scope, half: Region, whole: Region, dimension: Size) -> Bool {
+  proved require dimension < half.allowed.size and dimension < whole.allowed.size
+  claim if result { is_spared_by(cover, half, whole, dimension) }
+
+  condition = cover.condition_on(dimension) else return true
+  not condition.values.has_any(half.allowed[dimension])
+    or condition.values.has_all(whole.allowed[dimension])
+}
+
+spec fn is_spared_by(cover: Scope, half: Region, whole: Region, dimension: Int) -> Bool {
+  every condition in cover.conditions {
+    condition.dimension != dimension
+      or not is_way_in(half, condition)
+      or not is_way_out(whole, condition)
+  }
 }
 
 fn Piece.size_in(self, dimension: Size) -> Size {
@@ -270,11 +292,7 @@ fn Piece.size_in(self, dimension: Size) -> Size {
 proof fn open_point_moves(half: Piece, whole: Piece, scopes: [Scope], dimension: Size) {
   require whole.fits(scopes) and half.is_part_of(whole, dimension)
   require every cover in whole.covers {
-    every condition in scopes[cover].conditions {
-      condition.dimension != dimension
-        or not is_way_in(half.region, condition)
-        or not is_way_out(whole.region, condition)
-    }
+    is_spared_by(scopes[cover], half.region, whole.region, dimension)
   }
 
   claim if whole.is_open(scopes) { half.is_open(scopes) }
