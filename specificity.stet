@@ -105,10 +105,7 @@ pub type Setting<Value: Owned + Copy> {
   scopes: List<Scope>,
   precedence: Precedence,
   are_equal: fn(Value, Value) -> Bool,
-}
-  where scopes.size == rules.size
-    and scopes.all(scope => scope.dimension_count == dimensions.count())
-    and precedence.all(dimension => dimension < dimensions.count())
+} where scopes.size == rules.size and have_dimensions(scopes, precedence, dimensions.count())
   claim every rule in 0..@rules.size {
     @dimensions.region_of(@rules[rule].when) returns region
       and region.is_part_of(@dimensions.space())
@@ -123,6 +120,12 @@ pub type Setting<Value: Owned + Copy> {
   claim every later in 0..@rules.size {
     every earlier in 0..later { @rules[earlier].name < @rules[later].name }
   }
+
+// With these loops in the `where` itself, Stet can't release a program that has a `const` setting.
+fn have_dimensions(scopes: [Scope], precedence: [Size], count: Size) -> Bool {
+  scopes.all(scope => scope.dimension_count == count)
+    and precedence.all(dimension => dimension < count)
+}
 
 // The equality function to pass to `Setting.new` if `==` suits your values.
 pub fn equal<Value: Equal>(a: Value, b: Value) -> Bool { a == b }

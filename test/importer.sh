@@ -53,3 +53,24 @@ fn main() {
 END
 echo 0 > expected
 release_and_compare
+
+# A setting can be a constant, and tasks can share it.
+cat > src/main.stet <<'END'
+import tasks
+import local/specificity { Dimensions, Rule, Setting, equal }
+
+fn new_limit() -> Setting<Int> {
+  rules: List<Rule<Int>> = [Rule { name: "pro", when: [("tier", ["pro"])], value: 600 }]
+  Setting(Dimensions([("tier", ["free", "pro"])]), rules, equal).with_precedence(["tier"])
+    catch _ { panic("these rules are accepted") }
+}
+
+const limit: Setting<Int> = new_limit()
+
+fn main() {
+  found = tasks.map(["free", "pro"], tier => limit.lookup([("tier", tier)]) is :found(600, _))
+  Console.print("{found} {limit.audit().size} {limit.never_winning().size}")
+}
+END
+echo '[false, true] 0 0' > expected
+release_and_compare
