@@ -207,6 +207,7 @@ pub fn defeats(scopes: [Scope], precedence: [Size], point: Point) -> List<Defeat
   winning = winners(scopes, precedence, point)
   var found = List<Defeat>()
   for loser, scope in scopes {
+    // The defeats so far are true, and are those of just the losers before this one.
     invariant every defeat in found { defeat.loser < loser }
     invariant if fits {
       every defeat in found { defeat.holds_at(scopes, precedence, point) }
