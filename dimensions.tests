@@ -1,6 +1,4 @@
-fn service() -> Dimensions {
-  Dimensions([("region", ["us", "eu", "uk"]), ("tier", ["free", "pro"])])
-}
+import ./tests/service { service }
 
 fn allowed_by(conditions: [Subset]) -> List<List<Size>> {
   service().region_of(conditions).allowed.map(values => values.list())
@@ -18,9 +16,9 @@ test "a value that's declared twice counts once" {
 }
 
 test "conditions restrict only the dimensions that they name" {
-  expect allowed_by([]) == [[1, 2, 3], [1, 2]]
-  expect allowed_by([("tier", ["pro"])]) == [[1, 2, 3], [2]]
-  expect allowed_by([("tier", []), ("region", ["uk", "us", "uk"])]) == [[1, 3], []]
+  expect allowed_by([]) == [[1, 2, 3], [1, 2, 3], [1, 2, 3]]
+  expect allowed_by([("tier", ["pro"])]) == [[1, 2, 3], [2], [1, 2, 3]]
+  expect allowed_by([("tier", []), ("region", ["uk", "us", "uk"])]) == [[1, 3], [], [1, 2, 3]]
 }
 
 test "conditions with a wrong name are refused" {
@@ -33,7 +31,7 @@ test "conditions with a wrong name are refused" {
 
 test "a context gives each dimension one known value, in any order" {
   dimensions = service()
-  expect dimensions.point_of([("tier", "pro"), ("region", "uk")]) == [3, 2]
+  expect dimensions.point_of([("tier", "pro"), ("tenant", "acme"), ("region", "uk")]) == [3, 2, 1]
   expect dimensions.point_of([("region", "uk")]) fails :missing_dimension("tier")
   expect dimensions.point_of([("region", "UK")]) fails :unknown_value("region", "UK")
   expect dimensions.point_of([("os", "ios")]) fails :unknown_dimension("os")
@@ -41,14 +39,14 @@ test "a context gives each dimension one known value, in any order" {
 }
 
 test "a point's context leads back to it" {
-  dimensions = service()
-  point: Point = [Size(each(1..=3)), Size(each(1..=2))]
+  dimensions = service(["acme", "bolt"])
+  point: Point = [Size(each(1..=3)), Size(each(1..=3)), Size(each(1..=2))]
   expect dimensions.point_of(dimensions.context_of(point)) == point
 }
 
 test "so does one that leaves optional dimensions out" {
-  dimensions = service().with_optional(["region", "tier"])
-  point: Point = [Size(each(0..=3)), Size(each(0..=2))]
+  dimensions = service(["acme", "bolt"]).with_optional(["region", "tier", "tenant"])
+  point: Point = [Size(each(0..=3)), Size(each(0..=3)), Size(each(0..=2))]
   expect dimensions.point_of(dimensions.context_of(point)) == point
 }
 

@@ -1,6 +1,5 @@
-import specificity { Dimensions, Rule, Setting, Subset, equal }
-
-fn rule(name: Str, value: Int, when: [Subset]) -> Rule<Int> { Rule { name, when, value } }
+import specificity { Dimensions, Rule, Setting, equal }
+import ./service { is_within, rule }
 
 // Audits these rules along with two that disagree for a pro in the EU or the UK.
 fn report_with(more: [Rule<Int>]) -> List<Text> {
@@ -54,8 +53,6 @@ test "a conflict is found among values past the first 64" {
   expect conflicts.map(conflict => conflict.context) == [[("tenant", "t150")]]
 }
 
-fn is_within_one(a: Int, b: Int) -> Bool { (a - b).abs() <= 1 }
-
 test "two rules that each agree with a third are still compared with each other" {
   dimensions = Dimensions([("tenant", ["acme", "bolt"]), ("user", ["ann", "bob"])])
   rules: List<Rule<Int>> = [
@@ -65,7 +62,7 @@ test "two rules that each agree with a third are still compared with each other"
     rule("bob", 3, [("user", ["bob"])]),
   ]
 
-  expect Setting(dimensions, rules, is_within_one).audit().map(conflict => "{conflict}")
+  expect Setting(dimensions, rules, is_within(_, _, 1)).audit().map(conflict => "{conflict}")
     == [`"bob" gives 3 but "bolt" gives 1 when tenant=bolt, user=bob`]
 }
 
@@ -78,5 +75,5 @@ test "the values of rules that don't overlap aren't compared, however broad the 
     rule("high", Int.max_value(), [("level", levels[edge..])]),
   ]
 
-  expect Setting(Dimensions([("level", levels)]), rules, is_within_one).audit().is_empty()
+  expect Setting(Dimensions([("level", levels)]), rules, is_within(_, _, 1)).audit().is_empty()
 }

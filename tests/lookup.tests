@@ -1,12 +1,5 @@
 import specificity { Candidate, Dimensions, Rule, RuleError, Setting, equal }
-
-fn service() -> Dimensions {
-  Dimensions([("region", ["us", "eu", "uk"]), ("tier", ["free", "pro"]), ("platform", ["web"])])
-}
-
-fn context(region: Str, tier: Str) -> specificity.Context {
-  [("region", region), ("tier", tier), ("platform", "web")]
-}
+import ./service { context, is_within, limit_of, service }
 
 // These all match a pro in the EU, and none is more specific than another.
 fn rivals<Value: Owned>(take a: Value, take b: Value, take c: Value) -> List<Rule<Value>> {
@@ -18,7 +11,6 @@ fn rivals<Value: Owned>(take a: Value, take b: Value, take c: Value) -> List<Rul
 }
 
 fn same_word(a: Text, b: Text) -> Bool { a.equals_no_case_ascii(b) }
-fn within(a: Int, b: Int, tolerance: Int) -> Bool { (a - b).abs() <= tolerance }
 
 test "the most specific match wins" {
   rules: List<Rule<Int>> = [
@@ -27,10 +19,10 @@ test "the most specific match wins" {
     Rule { name: "europe", when: [("region", ["eu", "uk"])], value: 2 },
   ]
 
-  limit = Setting(service(), rules, equal)
-  expect limit.lookup(context("us", "free")) == :found(1, ["default"])
-  expect limit.lookup(context("eu", "free")) == :found(2, ["europe"])
-  expect limit.lookup(context("uk", "free")) == :found(3, ["uk"])
+  limit = limit_of(rules)
+  expect limit.lookup(context("us", "free", "acme")) == :found(1, ["default"])
+  expect limit.lookup(context("eu", "free", "acme")) == :found(2, ["europe"])
+  expect limit.lookup(context("uk", "free", "acme")) == :found(3, ["uk"])
 }
 
 test "nothing matches outside the rules, or a rule with an empty subset" {
@@ -39,19 +31,23 @@ test "nothing matches outside the rules, or a rule with an empty subset" {
     Rule { name: "trial", when: [("region", [])], value: 2 },
   ]
 
-  limit = Setting(service(), rules, equal)
-  expect limit.lookup(context("us", "free")) == :no_match
-  expect limit.lookup(context("us", "pro")) == :found(1, ["pro"])
-  expect Setting<Int>.new(service(), [], equal).lookup(context("us", "pro")) == :no_match
+  limit = limit_of(rules)
+  expect limit.lookup(context("us", "free", "acme")) == :no_match
+  expect limit.lookup(context("us", "pro", "acme")) == :found(1, ["pro"])
+  expect limit_of([]).lookup(context("us", "pro", "acme")) == :no_match
 }
 
 test "a condition that allows every value doesn't make a rule more specific" {
   rules: List<Rule<Int>> = [
     Rule { name: "default", value: 1 },
-    Rule { name: "wordy", when: [("tier", ["pro", "free"]), ("platform", ["web"])], value: 2 },
+    Rule {
+      name: "wordy",
+      when: [("tier", ["pro", "ent", "free"]), ("tenant", ["acme"])],
+      value: 2,
+    },
   ]
 
-  expect Setting(service(), rules, equal).lookup(context("us", "pro"))
+  expect limit_of(rules, tenants: ["acme"]).lookup(context("us", "pro", "acme"))
     == :ambiguous([Candidate { rule: "default", value: 1 }, Candidate { rule: "wordy", value: 2 }])
 }
 
@@ -61,23 +57,23 @@ test "matching fewer contexts isn't enough to win" {
     Rule { name: "few", when: [("region", ["eu", "us"]), ("tier", ["pro"])], value: 2 },
   ]
 
-  expect Setting(service(), rules, equal).lookup(context("eu", "pro")) is :ambiguous(_)
+  expect limit_of(rules).lookup(context("eu", "pro", "acme")) is :ambiguous(_)
 }
 
 test "rules that agree are all named, and the first name gives the value" {
   word = Setting<Text>.new(service(), rivals<Text>("On", "ON", "on"), same_word)
-  expect word.lookup(context("eu", "pro")) == :found("On", ["a", "b", "c"])
+  expect word.lookup(context("eu", "pro", "acme")) == :found("On", ["a", "b", "c"])
 }
 
 test "two values that are each close to a third can still disagree" {
-  limit = Setting(service(), rivals(10, 9, 11), within(_, _, 1))
-  expect limit.lookup(context("eu", "free")) == :found(10, ["a", "b"])
-  expect limit.lookup(context("eu", "pro")) is :ambiguous([_, _, _])
+  limit = Setting(service(), rivals(10, 9, 11), is_within(_, _, 1))
+  expect limit.lookup(context("eu", "free", "acme")) == :found(10, ["a", "b"])
+  expect limit.lookup(context("eu", "pro", "acme")) is :ambiguous([_, _, _])
 }
 
 test "a rule never disagrees with itself" {
   ratio = Setting(service(), [Rule { name: "unknown", value: 0.0 / 0.0 }], equal)
-  expect ratio.lookup(context("us", "pro")) is :found(_, ["unknown"])
+  expect ratio.lookup(context("us", "pro", "acme")) is :found(_, ["unknown"])
 }
 
 test "with no dimensions, there's one context" {
@@ -87,7 +83,7 @@ test "with no dimensions, there's one context" {
 
 test "a wrong context is refused, even if a rule would match anything" {
   limit = Setting(service(), [Rule { name: "default", value: 1 }], equal)
-  expect limit.lookup(context("mars", "pro")) fails :unknown_value("region", "mars")
+  expect limit.lookup(context("mars", "pro", "acme")) fails :unknown_value("region", "mars")
   expect limit.lookup([("region", "us")]) fails :missing_dimension("tier")
 }
 

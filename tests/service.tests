@@ -1,4 +1,4 @@
-// The limits of a service that has regions, tiers and tenants, for tests of the tickets' cases.
+// The small service that hand-written tests share. Its limits vary by region, tier and tenant.
 
 import specificity { Context, Dimensions, Rule, Setting, Subset, equal }
 
@@ -50,3 +50,6 @@ pub fn context(region: Str, tier: Str, tenant: Str) -> Context {
 pub fn reported_pairs(limit: Setting<Int>) -> List<(Text, Text)> {
   limit.audit().map(conflict => (conflict.first.rule, conflict.second.rule))
 }
+
+// An equality that isn't transitive.
+pub fn is_within(a: Int, b: Int, tolerance: Int) -> Bool { (a - b).abs() <= tolerance }
