@@ -59,17 +59,3 @@ test "a precedence is refused for its first entry that's undeclared or repeated"
   expect dimensions.precedence_of(["tier", "region", "region", "tier", "os"]) fails error
     and error == :repeated_dimension("region")
 }
-
-test "errors name what's wrong" {
-  expect "{DimensionError.repeated_dimension("tier")}" == `the dimension "tier" is declared twice`
-  expect "{DimensionError.no_values("tier")}" == `the dimension "tier" has no values`
-  expect "{NameError.unknown_dimension("teir")}" == `there's no dimension "teir"`
-  expect "{NameError.unknown_value("tier", "eu")}" == `the dimension "tier" has no value "eu"`
-  expect "{NameError.repeated_dimension("tier")}" == `the dimension "tier" is given twice`
-  expect "{NameError.missing_dimension("tier")}" == `the dimension "tier" needs a value`
-  expect "{PrecedenceError.unknown_dimension("teir")}"
-    == `the precedence names "teir", which isn't a dimension`
-  expect "{OptionalError.unknown_dimension("teir")}"
-    == `"teir" is marked as optional, but isn't a dimension`
-  expect "{PrecedenceError.repeated_dimension("tier")}" == `the precedence names "tier" twice`
-}

@@ -1,4 +1,4 @@
-import specificity { Candidate, Dimensions, Rule, RuleError, Setting, equal }
+import specificity { Candidate, Dimensions, Rule, Setting, equal }
 import ./service { context, is_within, limit_of, service }
 
 // These all match a pro in the EU, and none is more specific than another.
@@ -81,26 +81,23 @@ test "with no dimensions, there's one context" {
   expect limit.lookup([]) == :found(1, ["only"])
 }
 
-test "a wrong context is refused, even if a rule would match anything" {
-  limit = Setting(service(), [Rule { name: "default", value: 1 }], equal)
-  expect limit.lookup(context("mars", "pro", "acme")) fails :unknown_value("region", "mars")
-  expect limit.lookup([("region", "us")]) fails :missing_dimension("tier")
+fn same_unless_negative(a: Int, b: Int) -> Bool {
+  if a < 0 or b < 0 {
+    panic("a lookup compared the value of a rule that didn't win")
+  }
+
+  a == b
 }
 
-test "the same mistake is reported in either order" {
-  var rules: List<Rule<Int>> = [
-    Rule { name: "a", when: [("tier", ["gold"])], value: 1 },
-    Rule { name: "b", when: [("os", ["ios"])], value: 1 },
+test "a lookup compares only the values of the most specific matches" {
+  rules: List<Rule<Int>> = [
+    Rule { name: "overridden", value: -1 },
+    Rule { name: "elsewhere", when: [("x", ["1"])], value: -1 },
+    Rule { name: "x", when: [("x", ["0"])], value: 1 },
+    Rule { name: "y", when: [("y", ["0"])], value: 1 },
   ]
 
-  if each(false, true) { rules.reverse() }
-  expect Setting(service(), rules, equal) fails :bad_condition("a", :unknown_value("tier", "gold"))
-  rules.push(Rule { name: "a", value: 2 })
-  expect Setting(service(), rules, equal) fails :repeated_name("a")
-}
-
-test "errors name the rule" {
-  expect "{RuleError.repeated_name("a")}" == `two rules are named "a"`
-  expect "{RuleError.bad_condition("a", :unknown_dimension("os"))}"
-    == `in the rule "a", there's no dimension "os"`
+  dimensions = Dimensions([("x", ["0", "1"]), ("y", ["0", "1"])])
+  setting = Setting(dimensions, rules, same_unless_negative)
+  expect setting.lookup([("x", "0"), ("y", "0")]) == :found(1, ["x", "y"])
 }

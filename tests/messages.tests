@@ -1,7 +1,28 @@
-// An error's message quotes text that may come from a request, which mustn't forge a line.
+// The wording of every error. A message quotes text that may come from a request, which mustn't
+// forge a line.
 
 import specificity {
   DimensionError, Dimensions, NameError, OptionalError, PrecedenceError, RuleError, Setting, equal,
+}
+
+test "errors name what's wrong" {
+  expect "{DimensionError.repeated_dimension("tier")}" == `the dimension "tier" is declared twice`
+  expect "{DimensionError.no_values("tier")}" == `the dimension "tier" has no values`
+  expect "{NameError.unknown_dimension("teir")}" == `there's no dimension "teir"`
+  expect "{NameError.unknown_value("tier", "eu")}" == `the dimension "tier" has no value "eu"`
+  expect "{NameError.repeated_dimension("tier")}" == `the dimension "tier" is given twice`
+  expect "{NameError.missing_dimension("tier")}" == `the dimension "tier" needs a value`
+  expect "{PrecedenceError.unknown_dimension("teir")}"
+    == `the precedence names "teir", which isn't a dimension`
+  expect "{OptionalError.unknown_dimension("teir")}"
+    == `"teir" is marked as optional, but isn't a dimension`
+  expect "{PrecedenceError.repeated_dimension("tier")}" == `the precedence names "tier" twice`
+}
+
+test "errors name the rule" {
+  expect "{RuleError.repeated_name("a")}" == `two rules are named "a"`
+  expect "{RuleError.bad_condition("a", :unknown_dimension("os"))}"
+    == `in the rule "a", there's no dimension "os"`
 }
 
 fn tiers() -> Setting<Int> {

@@ -1,7 +1,26 @@
-// Checks the error that's given for rules and contexts that have several mistakes at once.
+// Which error is given for rules and contexts, even those that have several mistakes at once.
 
 import random
 import specificity { Context, Dimensions, NameError, Rule, RuleError, Setting, Subset, equal }
+import ./service { context, limit_of, service }
+
+test "a wrong context is refused, even if a rule would match anything" {
+  limit = Setting(service(), [Rule { name: "default", value: 1 }], equal)
+  expect limit.lookup(context("mars", "pro", "acme")) fails :unknown_value("region", "mars")
+  expect limit.lookup([("region", "us")]) fails :missing_dimension("tier")
+}
+
+test "the same mistake is reported in either order" {
+  var rules: List<Rule<Int>> = [
+    Rule { name: "a", when: [("tier", ["gold"])], value: 1 },
+    Rule { name: "b", when: [("os", ["ios"])], value: 1 },
+  ]
+
+  if each(false, true) { rules.reverse() }
+  expect Setting(service(), rules, equal) fails :bad_condition("a", :unknown_value("tier", "gold"))
+  rules.push(Rule { name: "a", value: 2 })
+  expect Setting(service(), rules, equal) fails :repeated_name("a")
+}
 
 const declared: List<Subset> = [("x", ["0", "1"]), ("y", ["1", "2"])]
 
@@ -22,7 +41,7 @@ fn mistakes_in(conditions: [Subset]) -> List<NameError> {
   mistakes
 }
 
-// Returns the errors that NOTES.md allows, which is none if the rules have to be accepted.
+// Returns the errors that README.md allows, which is none if the rules have to be accepted.
 fn allowed_errors(rules: [Rule<Int>]) -> List<RuleError> {
   names = rules.map(rule => rule.name)
   if names.filter(name => names.count(other => other == name) > 1).min() is some(name) {

@@ -22,14 +22,6 @@ fn exactly(name: Str, choices: [(Text, Text)]) -> Rule<Int> {
   Rule { name, when: choices.map(((dimension, value)) => (dimension, [value])), value: 3 }
 }
 
-fn same_unless_negative(a: Int, b: Int) -> Bool {
-  if a < 0 or b < 0 {
-    panic("a lookup compared the value of a rule that didn't win")
-  }
-
-  a == b
-}
-
 test "a lookup doesn't compare the rules that don't match" {
   values = numbered(40)
   var rules: List<Rule<Int>> = [Rule { name: "default", value: 0 }]
@@ -51,19 +43,6 @@ test "a lookup doesn't compare the rules that don't match" {
     expect ranked.explain([("x", x), ("y", "7"), ("z", "39")]).losers is [loser]
       and loser.winner == "{x} 7 39"
   }
-}
-
-test "a lookup compares only the values of the most specific matches" {
-  rules: List<Rule<Int>> = [
-    Rule { name: "overridden", value: -1 },
-    Rule { name: "elsewhere", when: [("x", ["1"])], value: -1 },
-    Rule { name: "x", when: [("x", ["0"])], value: 1 },
-    Rule { name: "y", when: [("y", ["0"])], value: 1 },
-  ]
-
-  dimensions = Dimensions([("x", numbered(2)), ("y", numbered(2))])
-  setting = Setting(dimensions, rules, same_unless_negative)
-  expect setting.lookup([("x", "0"), ("y", "0")]) == :found(1, ["x", "y"])
 }
 
 test "a lookup doesn't list contexts" {
