@@ -77,3 +77,10 @@ test "the values of rules that don't overlap aren't compared, however broad the 
 
   expect Setting(Dimensions([("level", levels)]), rules, is_within(_, _, 1)).audit().is_empty()
 }
+
+test "a conflict's line has no escapes, and gives a value once even if it's listed twice" {
+  rules = [rule(`a"b`, 1, [("tier", ["pro"])]), rule(`c\d`, 2, [("tier", ["pro", "pro"])])]
+  conflicts = Setting(Dimensions([("tier", ["free", "pro"])]), rules, equal).audit()
+  expect conflicts.map(conflict => "{conflict}")
+    == [`"a"b" gives 1 but "c\d" gives 2 when tier=pro`]
+}

@@ -4,6 +4,7 @@
 import specificity {
   DimensionError, Dimensions, NameError, OptionalError, PrecedenceError, RuleError, Setting, equal,
 }
+import ./service { context, two_of_each }
 
 test "errors name what's wrong" {
   expect "{DimensionError.repeated_dimension("tier")}" == `the dimension "tier" is declared twice`
@@ -45,6 +46,12 @@ test "ordinary text is printed as it is" {
 test "a terminal escape doesn't get through" {
   expect tiers().lookup([("\u{1b}[2J", "pro")]) fails error
     and "{error}" == `there's no dimension "\u{1b}[2J"`
+}
+
+test "a tab, a carriage return, a change of direction and a backslash are each escaped" {
+  limit = Setting<Int>(two_of_each(), [], equal)
+  expect limit.lookup(context("eu", "a\t\r\u{202e}\\b", "acme")) fails error
+    and "{error}" == `the dimension "tier" has no value "a\u{9}\u{d}\u{202e}\\b"`
 }
 
 // Returns the message of each case of each error, with the texts that it has to quote.

@@ -1,4 +1,5 @@
-import ./service { limit_of, rule, usual_rules }
+import specificity { Setting, equal }
+import ./service { context, limit_of, rule, two_of_each, usual_rules }
 
 test "a rule that's beaten only in some contexts isn't reported" {
   limit = limit_of(usual_rules()).with_precedence(["tenant", "tier", "region"])
@@ -25,4 +26,14 @@ test "a rule that matches nothing is reported even if it's alone, and silences n
   expect limit_of([nothing]).never_winning() == ["nothing"]
   expect limit_of([nothing, rule("all", 2, [])]).with_precedence(["tenant"]).never_winning()
     == ["nothing"]
+}
+
+test "winners and rules that never win are both listed in byte order" {
+  everywhere = ["é", "a", "B", "9", "10"].map(name => rule(name, 1, []))
+  in_order: List<Text> = ["10", "9", "B", "a", "é"]
+  expect Setting(two_of_each(), everywhere, equal).lookup(context("eu", "pro", "acme"))
+    == :found(1, in_order)
+
+  regional = ["us", "eu"].map(region => rule(region, 2, [("region", [region])]))
+  expect Setting(two_of_each(), everywhere + regional, equal).never_winning() == in_order
 }

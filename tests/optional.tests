@@ -123,3 +123,30 @@ test "a tier's rule isn't more specific than that one, which gains nothing by a 
   expect plain.with_precedence(["tenant", "tier"]).explain(place("us", "pro", "bolt")).losers
     == [Loser { rule: "signed in", value: 100, winner: "pro", reason: :dimension("tier") }]
 }
+
+fn one_tenant() -> Dimensions { Dimensions([("tenant", ["acme"])]) }
+
+fn default_and_acme() -> List<Rule<Int>> {
+  [rule("default", 1, []), rule("acme", 2, [("tenant", ["acme"])])]
+}
+
+test "a rule for the only tenant ties with a default, until the tenant is optional" {
+  required = Setting(one_tenant(), default_and_acme(), equal)
+  expect required.lookup([("tenant", "acme")])
+    == :ambiguous([Candidate { rule: "acme", value: 2 }, Candidate { rule: "default", value: 1 }])
+  expect reported_pairs(required) == [("acme", "default")]
+
+  marked = Setting(one_tenant().with_optional(["tenant"]), default_and_acme(), equal)
+  expect marked.lookup([("tenant", "acme")]) == :found(2, ["acme"])
+  expect marked.lookup([]) == :found(1, ["default"])
+  expect marked.audit().is_empty() and marked.never_winning().is_empty()
+}
+
+test "a conflict's context is empty if it leaves every dimension out" {
+  rules = default_and_acme() + [rule("fallback", 3, [])]
+  limit = Setting(one_tenant().with_optional(["tenant"]), rules, equal)
+  expect limit.audit() is [conflict]
+    and conflict.context.is_empty()
+    and "{conflict}" == `"default" gives 1 but "fallback" gives 3`
+    and limit.lookup(conflict.context) == :ambiguous([conflict.first, conflict.second])
+}

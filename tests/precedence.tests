@@ -1,6 +1,7 @@
-import specificity { Candidate }
+import specificity { Candidate, Loser, Rule, Setting, equal }
 import ./service {
-  context, eu_pro, limit_of, paid_and_small, pro_and_anyone, reported_pairs, usual_rules,
+  context, eu_pro, is_within, limit_of, paid_and_small, pro_and_anyone, reported_pairs, rule,
+  two_of_each, usual_rules,
 }
 
 test "a tenant's rule beats its tier's, which beats its region's" {
@@ -55,4 +56,29 @@ test "a precedence is refused for its first wrong entry" {
   plain = limit_of(usual_rules())
   expect plain.with_precedence(["tenant", "teir", "tenant"]) fails :unknown_dimension("teir")
   expect plain.with_precedence(["tenant", "tenant", "teir"]) fails :repeated_dimension("tenant")
+}
+
+fn europe_and_pro() -> List<Rule<Int>> {
+  [rule("europe", 10, [("region", ["eu"])]), rule("pro", 11, [("tier", ["pro"])])]
+}
+
+test "a precedence can change which of two equal values comes back" {
+  plain = Setting(two_of_each(), europe_and_pro(), is_within(_, _, 1))
+  ranked = plain.with_precedence(["tier"])
+  expect plain.lookup(context("eu", "pro", "acme")) == :found(10, ["europe", "pro"])
+  expect ranked.lookup(context("eu", "pro", "acme")) == :found(11, ["pro"])
+  expect plain.audit().is_empty() and ranked.audit().is_empty()
+}
+
+test "a dimension that no rule mentions decides nothing, but still can't be named twice" {
+  plain = Setting(two_of_each(), europe_and_pro(), equal)
+  place = context("eu", "pro", "acme")
+  expect plain.with_precedence(["tenant"]).lookup(place)
+    == :ambiguous([Candidate { rule: "europe", value: 10 }, Candidate { rule: "pro", value: 11 }])
+
+  ranked = plain.with_precedence(["tenant", "region"])
+  expect ranked.lookup(place) == :found(10, ["europe"])
+  expect ranked.explain(place).losers
+    == [Loser { rule: "pro", value: 11, winner: "europe", reason: :dimension("region") }]
+  expect plain.with_precedence(["tenant", "region", "tenant"]) fails :repeated_dimension("tenant")
 }

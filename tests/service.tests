@@ -31,12 +31,16 @@ pub fn pro_and_anyone() -> List<Rule<Int>> {
   ]
 }
 
-pub fn service(tenants: [Text] = ["acme", "bolt", "core"]) -> Dimensions {
-  Dimensions([
-    ("region", ["us", "eu", "uk"]),
-    ("tier", ["free", "pro", "ent"]),
-    ("tenant", tenants),
-  ])
+pub fn service(
+  tenants: [Text] = ["acme", "bolt", "core"],
+  regions: [Text] = ["us", "eu", "uk"],
+  tiers: [Text] = ["free", "pro", "ent"],
+) -> Dimensions {
+  Dimensions([("region", regions), ("tier", tiers), ("tenant", tenants)])
+}
+
+pub fn two_of_each() -> Dimensions {
+  service(tenants: ["acme", "bolt"], regions: ["us", "eu"], tiers: ["free", "pro"])
 }
 
 pub fn limit_of(rules: [Rule<Int>], tenants: [Text] = ["acme", "bolt", "core"]) -> Setting<Int> {
