@@ -1,8 +1,9 @@
-// A few rules decide whether two defaults conflict, among many bystanders that have no bearing on
-// it. An audit that tried the bystanders' combinations would run out of time.
+// A few rules or dimensions decide an answer, among many bystanders that have no bearing on it. A
+// call that went through the bystanders' combinations would run out of time.
 
 import random
-import specificity { Dimensions, Rule, Setting, Subset, equal }
+import specificity { Context, Dimensions, Rule, Setting, Subset, equal }
+import ./service { numbered, rule }
 
 const bystander_groups = 40
 
@@ -106,4 +107,52 @@ test "a search leaves a hard puzzle if a few other rules settle the defaults" {
   }
 
   expect Setting(Dimensions(declared), rules, equal).audit().is_empty()
+}
+
+// The four rules for pros in Europe settle "europe" and "pro", whatever the experiments are.
+test "an audit isn't held up by experiments that settle nothing, whatever they're named" {
+  prefix = each("beta", "trial")
+  var declared: List<Subset> = [
+    ("region", ["us", "eu", "uk"]),
+    ("tier", ["free", "pro"]),
+    ("platform", ["web", "mobile"]),
+  ]
+
+  var rules: List<Rule<Int>> = [
+    Rule { name: "europe", when: [("region", ["eu", "uk"])], value: 1 },
+    Rule { name: "pro", when: [("tier", ["pro"])], value: 3 },
+  ]
+
+  for region in ["eu", "uk"] {
+    for platform in ["web", "mobile"] {
+      name = "pro-{region}-{platform}"
+      rules.push(rule(name, 3, [("tier", ["pro"]), ("region", [region]), ("platform", [platform])]))
+    }
+  }
+
+  for n in 0..30 {
+    declared.extend([("offer {n}", ["off", "on"]), ("consent {n}", ["off", "on"])])
+    rules.push(rule("{prefix}-{n}", 3, [
+      ("tier", ["pro"]),
+      ("offer {n}", ["on"]),
+      ("consent {n}", ["on"]),
+    ]))
+  }
+
+  expect Setting(Dimensions(declared), rules, equal).audit().is_empty()
+}
+
+test "2,500 rules that all match have one winner, wherever 20,000 tenants are declared" {
+  steps = numbered(50)
+  rules = List.filled_by(2500, value => {
+    when: List<Subset> = [("level", steps[value / 50..]), ("difficulty", steps[value % 50..])]
+    Rule { name: "{value / 50} {value % 50}", when, value }
+  })
+
+  var declared: List<Subset> = [("level", steps), ("difficulty", steps)]
+  declared.insert(each(0..=2), ("tenant", numbered(20_000).map(number => "t{number}")))
+  setting = Setting(Dimensions(declared), rules, equal)
+  context: Context = [("tenant", "t7"), ("level", "49"), ("difficulty", "49")]
+  expect setting.lookup(context) == :found(2499, ["49 49"])
+  expect setting.explain(context).losers.size == 2499
 }

@@ -4,6 +4,10 @@ import specificity { Context, Dimensions, Rule, Setting, Subset, equal }
 
 pub fn rule(name: Str, value: Int, when: [Subset]) -> Rule<Int> { Rule { name, when, value } }
 
+pub fn numbered(count: Size, prefix: Str = "") -> List<Text> {
+  List.filled_by(count, number => "{prefix}{number}")
+}
+
 pub fn usual_rules() -> List<Rule<Int>> {
   [
     rule("default", 60, []),
@@ -12,6 +16,9 @@ pub fn usual_rules() -> List<Rule<Int>> {
     rule("acme", 5000, [("tenant", ["acme"])]),
   ]
 }
+
+// The usual rules that hold for every tenant.
+pub fn shared_rules() -> List<Rule<Int>> { usual_rules().filter(each => each.name != "acme") }
 
 pub fn eu_pro() -> Rule<Int> { rule("eu-pro", 300, [("region", ["eu"]), ("tier", ["pro"])]) }
 

@@ -1,0 +1,150 @@
+// Settings that have far too many contexts to list. Each test takes a moment, and would run out of
+// time if a call began to list them.
+
+import specificity { Candidate, Context, Dimensions, Rule, Setting, Subset, equal }
+import ./service { numbered, rule, shared_rules }
+
+const flag_count = 200
+
+// There are 2^200 contexts. The two defaults disagree wherever the other rules leave a gap.
+fn flags_with(rules: List<Rule<Int>>) -> Setting<Int> {
+  flags: List<Subset> = numbered(flag_count).map(flag => (flag, ["off", "on"]))
+  defaults: List<Rule<Int>> = [Rule { name: "a", value: 1 }, Rule { name: "b", value: 2 }]
+  Setting(Dimensions(flags), defaults + rules, equal)
+}
+
+fn only_on(flags: [Int]) -> Context {
+  List.filled_by(flag_count, flag => ("{flag}", if flags.has(flag) { "on" } else { "off" }))
+}
+
+fn exactly(name: Str, choices: [(Text, Text)]) -> Rule<Int> {
+  Rule { name, when: choices.map(((dimension, value)) => (dimension, [value])), value: 3 }
+}
+
+test "a lookup doesn't list contexts" {
+  setting = flags_with([
+    exactly("first", [("0", "on")]),
+    exactly("last", [("199", "on")]),
+    exactly("last two", [("198", "on"), ("199", "on")]),
+  ])
+
+  expect setting.lookup(only_on([199])) == :found(3, ["last"])
+  expect setting.lookup(only_on([0, 198, 199])) == :found(3, ["first", "last two"])
+  expect setting.lookup(only_on([198]))
+    == :ambiguous([Candidate { rule: "a", value: 1 }, Candidate { rule: "b", value: 2 }])
+}
+
+test "an audit finds the only ambiguous context without listing the others" {
+  // Rule n has the contexts that first differ from the gap in flag n.
+  gap = only_on([3, 64, 128, 199])
+  var rules = List<Rule<Int>>()
+  for at, (flag, value) in gap {
+    rules.push(exactly(flag, gap[..at] + [(flag, if value == "on" { "off" } else { "on" })]))
+  }
+
+  expect flags_with(rules).audit().map(conflict => conflict.context) == [gap]
+  expect flags_with(rules).never_winning().is_empty()
+  rules.push(exactly("gap", gap))
+  expect flags_with(rules).audit().is_empty()
+  expect flags_with(rules).never_winning() == ["a", "b"]
+}
+
+// No rule here can be cut away at first, so the search has to pick the right flags to split on.
+test "an audit doesn't try the values of dimensions that no rule mentions" {
+  var rules = List<Rule<Int>>()
+  for x in ["off", "on"] {
+    for y in ["off", "on"] { rules.push(exactly("{x} {y}", [("100", x), ("101", y)])) }
+  }
+
+  expect flags_with(rules).audit().is_empty()
+  _ = rules.pop()
+  expect flags_with(rules).audit() is [conflict]
+    and conflict.context.has(("100", "on"))
+    and conflict.context.has(("101", "on"))
+}
+
+test "neither call lists the contexts of a few dimensions that have many values" {
+  values = numbered(2000)
+  declared: List<Subset> = numbered(4).map(name => (name, values))
+  var rules: List<Rule<Int>> = [Rule { name: "a", value: 1 }, Rule { name: "b", value: 2 }]
+  for name in numbered(4) {
+    rules.push(Rule { name, when: [(name, values[..1999])], value: 3 })
+  }
+
+  setting = Setting(Dimensions(declared), rules, equal)
+  corner: Context = numbered(4).map(name => (name, "1999"))
+  expect setting.audit().map(conflict => conflict.context) == [corner]
+  expect setting.lookup(corner) is :ambiguous([_, _])
+}
+
+// A search that split on the flags before the tenants would try all 2^30 of their combinations.
+test "each tenant may have rules for a flag's two values, among rules that all tenants share" {
+  all = numbered(1000, "t")
+  regions = ["us", "eu", "uk"] + List.filled_by(30, number => "region {number}")
+  var declared: List<Subset> = List.filled_by(30, flag => ("flag {flag}", ["off", "on"]))
+  declared.extend([("region", regions), ("tier", ["free", "pro", "ent"]), ("tenant", all)])
+
+  var rules = shared_rules()
+  for region in regions[3..] {
+    rules.push(rule("free in {region}", 1, [("region", [region]), ("tier", ["free"])]))
+  }
+
+  for at, tenant in all {
+    for state in ["off", "on"] {
+      rules.push(rule("{state} for {tenant}", 2, [
+        ("tenant", [tenant]),
+        ("flag {at % 30}", [state]),
+      ]))
+    }
+  }
+
+  has_gap = each(false, true)
+  if has_gap { rules.retain(each => each.name != "on for t700") }
+  plain = Setting(Dimensions(declared), rules, equal)
+  expect plain.never_winning() == if has_gap { [] } else { ["default"] }
+
+  limit = plain.with_precedence(["tenant"])
+  expect limit.never_winning().size == if has_gap { 0 } else { 33 }
+  expect limit.audit().map(conflict => conflict.context.last())
+    == if has_gap { [("tenant", "t700")] } else { [] }
+}
+
+// Two defaults disagree, and each of 2,000 tenants overrides them for both values of one flag.
+fn flag_rules() -> List<Rule<Int>> {
+  var rules: List<Rule<Int>> = [rule("a", 1, []), rule("b", 2, [])]
+  for at, tenant in numbered(2000, "t") {
+    for state in ["on", "off"] {
+      rules.push(rule("{state} for {tenant}", 3, [("f{at % 20}", [state]), ("tenant", [tenant])]))
+    }
+  }
+
+  rules
+}
+
+fn flags_and_tenant() -> Dimensions {
+  var declared: List<Subset> = List.filled_by(20, flag => ("f{flag}", ["on", "off"]))
+  declared.push(("tenant", numbered(2000, "t")))
+  Dimensions(declared)
+}
+
+test "an audit with no precedence doesn't try each combination of the tenants' flags either" {
+  var rules = flag_rules()
+  expect Setting(flags_and_tenant(), rules, equal).audit().is_empty()
+
+  rules.retain(each => each.name != "off for t1234")
+  expect Setting(flags_and_tenant(), rules, equal).audit() is [conflict]
+    and conflict.context.has(("tenant", "t1234"))
+    and conflict.context.has(("f14", "off"))
+}
+
+test "optional flags don't multiply a search's time, with an optional tenant or without" {
+  var optional = List.filled_by(20, flag => "f{flag}"), rules = flag_rules()
+  for tenant in numbered(2000, "t") { rules.push(rule(tenant, 3, [("tenant", [tenant])])) }
+  is_tenant_optional = each(false, true)
+  if is_tenant_optional { optional.push("tenant") }
+
+  limit = Setting(flags_and_tenant().with_optional(optional), rules, equal)
+  expect limit.audit().map(conflict => conflict.context.any(choice => choice.0 == "tenant"))
+    == if is_tenant_optional { [false] } else { [] }
+  expect limit.never_winning() == if is_tenant_optional { [] } else { ["a", "b"] }
+}
