@@ -1,19 +1,8 @@
-// Times each call on large sets of rules, and checks how many conflicts and silent rules it finds.
+// Times each call on large sets of rules, and checks the conflicts and silent rules that it finds.
 
 import random
-import specificity { Context, Dimensions, Rule, Setting, Subset, equal }
-
-data Workload {
-  title: Text,
-  dimensions: List<Subset>,
-  rules: List<Rule<Int>>,
-  conflicts: Size,
-  silent: Size,
-  precedence: List<Text> = [],
-  optional: List<Text> = [],
-}
-
-fn numbered(count: Size) -> List<Text> { List.filled_by(count, number => "{number}") }
+import specificity { Context, Rule, Subset }
+import /workloads/workload { Workload, numbered }
 
 // Each tenant overrides a default, and again for its pro tier.
 fn tenants(count: Size) -> Workload {
@@ -28,7 +17,7 @@ fn tenants(count: Size) -> Workload {
     ("tier", numbered(4)),
     ("tenant", numbered(count)),
   ]
-  Workload { title: "{count} tenants", dimensions, rules, conflicts: 0, silent: 1 }
+  Workload { title: "{count} tenants", dimensions, rules, silent: ["default"] }
 }
 
 // Each tenant's rule takes precedence over a tier's and a region's, which therefore never win.
@@ -47,8 +36,7 @@ fn ranked_tenants(count: Size) -> Workload {
     title: "{count} tenants with a precedence",
     dimensions: [("region", numbered(3)), ("tier", numbered(3)), ("tenant", numbered(count))],
     rules,
-    conflicts: 0,
-    silent: 3,
+    silent: ["default", "europe", "pro"],
     precedence: ["tenant", "tier", "region"],
   }
 }
@@ -58,7 +46,7 @@ fn optional_tenants(count: Size) -> Workload {
   Workload {
     ..ranked_tenants(count),
     title: "{count} tenants with a precedence, which may be left out",
-    silent: 0,
+    silent: [],
     optional: ["tenant"],
   }
 }
@@ -75,7 +63,7 @@ fn flagged_tenants(count: Size) -> Workload {
 
   var dimensions = numbered(20).map(flag => (flag, numbered(2)))
   dimensions.push(("tenant", numbered(count)))
-  Workload { title: "{count} tenants with flags", dimensions, rules, conflicts: 0, silent: 2 }
+  Workload { title: "{count} tenants with flags", dimensions, rules, silent: ["a", "b"] }
 }
 
 // Each level's rule ties with each region's, and a rule for their cell settles all but the
@@ -91,7 +79,8 @@ fn grid(side: Size) -> Workload {
   }
 
   dimensions: List<Subset> = [("level", numbered(side)), ("region", numbered(side))]
-  Workload { title: "a grid of side {side}", dimensions, rules, conflicts: side, silent: 0 }
+  pairs = numbered(side).sorted().map(x => ("level {x}", "region {x}"))
+  Workload { title: "a grid of side {side}", dimensions, rules, pairs }
 }
 
 // Two defaults disagree, except where the sender is the receiver. The search has to split here on a
@@ -103,7 +92,7 @@ fn diagonal(side: Size) -> Workload {
   }
 
   dimensions: List<Subset> = [("sender", numbered(side)), ("receiver", numbered(side))]
-  Workload { title: "a diagonal of {side}", dimensions, rules, conflicts: 1, silent: 0 }
+  Workload { title: "a diagonal of {side}", dimensions, rules, pairs: [("a", "b")] }
 }
 
 // Each rule is inside the one before, so many of them match at once.
@@ -113,13 +102,7 @@ fn nested(count: Size) -> Workload {
     Rule { name: at.zero_pad(6), when: [("level", levels[at..])], value: at }
   })
 
-  Workload {
-    title: "{count} nested ranges",
-    dimensions: [("level", levels)],
-    rules,
-    conflicts: 0,
-    silent: 0,
-  }
+  Workload { title: "{count} nested ranges", dimensions: [("level", levels)], rules }
 }
 
 // Two defaults disagree, but only where every pigeon has a hole to itself, and there's one pigeon
@@ -136,7 +119,7 @@ fn pigeons(holes: Size) -> Workload {
   }
 
   dimensions = numbered(holes + 1).map(pigeon => (pigeon, numbered(holes)))
-  Workload { title: "{holes + 1} pigeons", dimensions, rules, conflicts: 0, silent: 2 }
+  Workload { title: "{holes + 1} pigeons", dimensions, rules, silent: ["a", "b"] }
 }
 
 fn measure(workload: Workload) {
@@ -146,8 +129,7 @@ fn measure(workload: Workload) {
   })
 
   started = Clock.monotonic()
-  dimensions = Dimensions(workload.dimensions).with_optional(workload.optional)
-  setting = Setting(dimensions, workload.rules, equal).with_precedence(workload.precedence)
+  setting = workload.setting()
   built = Clock.monotonic()
   found = contexts.count(context => setting.lookup(context) is :found(_, _))
   looked_up = Clock.monotonic()
@@ -158,8 +140,7 @@ fn measure(workload: Workload) {
   silent = setting.never_winning()
   finished = Clock.monotonic()
 
-  if conflicts.size != workload.conflicts { panic("{workload.title}: {conflicts.size} conflicts") }
-  if silent.size != workload.silent { panic("{workload.title}: {silent.size} rules never win") }
+  workload.check_findings(setting, conflicts, silent)
   Console.print(
     "{workload.title}, {workload.rules.size} rules: built in {(built - started).ms()} ms"
   )

@@ -2,23 +2,12 @@
 // explanation, or change its answer.
 
 import random
-import specificity { Context, Dimensions, NameError, Rule, Setting, Subset, equal }
-
-data Workload {
-  title: Text,
-  dimensions: List<Subset>,
-  rules: List<Rule<Int>>,
-  precedence: List<Text> = [],
-  optional: List<Text> = [],
-}
-
-fn numbered(prefix: Str, count: Size) -> List<Text> {
-  List.filled_by(count, number => "{prefix}{number}")
-}
+import specificity { Context, NameError, Rule, Subset }
+import /workloads/workload { Workload, numbered }
 
 // Every rule matches the last level and difficulty, and only one wins there.
 fn thresholds() -> Workload {
-  steps = numbered("", 50)
+  steps = numbered(50)
   var rules = List<Rule<Int>>()
   for x in 0..50 {
     for y in 0..50 {
@@ -32,7 +21,7 @@ fn thresholds() -> Workload {
 
 // Just one of these many rules matches.
 fn cells() -> Workload {
-  side = numbered("", 150)
+  side = numbered(150)
   rules = List.filled_by(150 * 150, at => {
     Rule { name: "{at}", when: [("x", [side[at / 150]]), ("y", [side[at % 150]])], value: at }
   })
@@ -42,7 +31,7 @@ fn cells() -> Workload {
 
 // These all match and none is more specific than another, so the precedence has to decide.
 fn staircase() -> Workload {
-  steps = numbered("", 200)
+  steps = numbered(200)
   rules = List.filled_by(200, at => {
     Rule { name: at.zero_pad(3), when: [("x", steps[at..]), ("y", steps[199 - at..])], value: at }
   })
@@ -55,25 +44,8 @@ fn staircase() -> Workload {
   }
 }
 
-// Declares more dimensions at random places. Some are optional, and all lead any precedence.
-fn Workload.padded(self, edit rng: random.Rng, count: Size, size: Size) -> Workload {
-  var padded = Workload { ..self, title: "{@title}, with {count} more of {size} values" }
-  for name in numbered("unmentioned ", count) {
-    padded.dimensions.insert(rng.below(padded.dimensions.size + 1), (name, numbered("", size)))
-    if rng.below(2) == 0 { padded.optional.push(name) }
-    if not @precedence.is_empty() { padded.precedence.insert(0, name) }
-  }
-
-  padded
-}
-
-fn Workload.setting(self) -> Setting<Int> {
-  dimensions = Dimensions(@dimensions).with_optional(@optional)
-  Setting(dimensions, @rules, equal).with_precedence(@precedence)
-}
-
-fn Workload.last_context(self) -> Context {
-  @dimensions.map(((name, values)) => (name, values[values.size - 1]))
+fn last_context(workload: Workload) -> Context {
+  workload.dimensions.map(((name, values)) => (name, values[values.size - 1]))
 }
 
 fn time_of(is_right: fn() -> Bool fails NameError) -> Duration {
@@ -95,8 +67,8 @@ fn compare(title: Str, plain: fn() -> Bool fails NameError, padded: fn() -> Bool
 }
 
 fn check(plain: Workload, padded: Workload) {
-  (small, short) = (plain.setting(), plain.last_context())
-  (large, long) = (padded.setting(), padded.last_context())
+  (small, short) = (plain.setting(), last_context(plain))
+  (large, long) = (padded.setting(), last_context(padded))
   expected = small.explain(short)
   compare(
     "a lookup of {padded.title}",
@@ -114,7 +86,7 @@ fn main() {
   plain = thresholds()
   for place in 0..=2 {
     var padded = Workload { ..plain, title: "{plain.title}, with tenants at {place}" }
-    padded.dimensions.insert(place, ("tenant", numbered("t", 20_000)))
+    padded.dimensions.insert(place, ("tenant", numbered(20_000, "t")))
     check(plain, padded)
   }
 

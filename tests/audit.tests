@@ -1,5 +1,6 @@
 import specificity { Dimensions, Rule, Setting, equal }
-import ./service { is_within, rule }
+import /workloads/workload { rule }
+import ./service { is_within }
 
 // Audits these rules along with two that disagree for a pro in the EU or the UK.
 fn report_with(more: [Rule<Int>]) -> List<Text> {

@@ -3,7 +3,7 @@
 
 import random
 import specificity { Context, Dimensions, Rule, Setting, Subset, equal }
-import ./service { numbered, rule }
+import /workloads/workload { numbered, rule }
 
 const bystander_groups = 40
 

@@ -1,5 +1,6 @@
 import specificity { Loser, Reason }
-import ./service { context, eu_pro, limit_of, paid_and_small, pro_and_anyone, rule, usual_rules }
+import /workloads/workload { rule }
+import ./service { context, eu_pro, limit_of, paid_and_small, pro_and_anyone, usual_rules }
 
 fn loses(name: Str, value: Int, winner: Str, reason: Reason) -> Loser<Int> {
   Loser { rule: name, value, winner, reason }

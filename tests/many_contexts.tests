@@ -2,7 +2,8 @@
 // time if a call began to list them.
 
 import specificity { Candidate, Context, Dimensions, Rule, Setting, Subset, equal }
-import ./service { numbered, rule, shared_rules }
+import /workloads/workload { numbered, rule }
+import ./service { shared_rules }
 
 const flag_count = 200
 

@@ -4,7 +4,8 @@
 
 import random
 import specificity { Dimensions, Rule, Setting, Subset, equal }
-import ./service { context, limit_of, numbered, rule, shared_rules }
+import /workloads/workload { numbered, rule }
+import ./service { context, limit_of, shared_rules }
 
 test "a lookup doesn't compare the rules that don't match" {
   values = numbered(40)

@@ -1,5 +1,6 @@
 import specificity { Setting, equal }
-import ./service { context, limit_of, rule, two_of_each, usual_rules }
+import /workloads/workload { rule }
+import ./service { context, limit_of, two_of_each, usual_rules }
 
 test "a rule that's beaten only in some contexts isn't reported" {
   limit = limit_of(usual_rules()).with_precedence(["tenant", "tier", "region"])

@@ -1,5 +1,6 @@
 import specificity { Candidate, Context, Dimensions, Loser, Rule, Setting, equal }
-import ./service { context, reported_pairs, rule, service, usual_rules }
+import /workloads/workload { rule }
+import ./service { context, reported_pairs, service, usual_rules }
 
 fn limit_with(optional: [Text], rules: [Rule<Int>]) -> Setting<Int> {
   Setting(service().with_optional(optional), rules, equal)

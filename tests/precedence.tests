@@ -1,7 +1,8 @@
 import specificity { Candidate, Loser, Rule, Setting, equal }
+import /workloads/workload { rule }
 import ./service {
-  context, eu_pro, is_within, limit_of, paid_and_small, pro_and_anyone, reported_pairs, rule,
-  two_of_each, usual_rules,
+  context, eu_pro, is_within, limit_of, paid_and_small, pro_and_anyone, reported_pairs, two_of_each,
+  usual_rules,
 }
 
 test "a tenant's rule beats its tier's, which beats its region's" {

@@ -1,12 +1,7 @@
 // The small service that hand-written tests share. Its limits vary by region, tier and tenant.
 
-import specificity { Context, Dimensions, Rule, Setting, Subset, equal }
-
-pub fn rule(name: Str, value: Int, when: [Subset]) -> Rule<Int> { Rule { name, when, value } }
-
-pub fn numbered(count: Size, prefix: Str = "") -> List<Text> {
-  List.filled_by(count, number => "{prefix}{number}")
-}
+import specificity { Context, Dimensions, Rule, Setting, equal }
+import /workloads/workload { rule }
 
 pub fn usual_rules() -> List<Rule<Int>> {
   [
