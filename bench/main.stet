@@ -2,6 +2,7 @@
 
 import random
 import specificity { Context, Rule, Subset }
+import /workloads/shapes { flagged_tenants, pigeons }
 import /workloads/workload { Workload, numbered }
 
 // Each tenant overrides a default, and again for its pro tier.
@@ -51,21 +52,6 @@ fn optional_tenants(count: Size) -> Workload {
   }
 }
 
-// Two defaults disagree, but each tenant overrides them for both values of one of 20 flags.
-fn flagged_tenants(count: Size) -> Workload {
-  var rules: List<Rule<Int>> = [Rule { name: "a", value: 1 }, Rule { name: "b", value: 2 }]
-  for at, tenant in numbered(count) {
-    for state in numbered(2) {
-      when: List<Subset> = [("{at % 20}", [state]), ("tenant", [tenant])]
-      rules.push(Rule { name: "{tenant} {state}", when, value: 3 })
-    }
-  }
-
-  var dimensions = numbered(20).map(flag => (flag, numbered(2)))
-  dimensions.push(("tenant", numbered(count)))
-  Workload { title: "{count} tenants with flags", dimensions, rules, silent: ["a", "b"] }
-}
-
 // Each level's rule ties with each region's, and a rule for their cell settles all but the
 // diagonal.
 fn grid(side: Size) -> Workload {
@@ -105,23 +91,6 @@ fn nested(count: Size) -> Workload {
   Workload { title: "{count} nested ranges", dimensions: [("level", levels)], rules }
 }
 
-// Two defaults disagree, but only where every pigeon has a hole to itself, and there's one pigeon
-// too many. That's a known bad case for this kind of search.
-fn pigeons(holes: Size) -> Workload {
-  var rules: List<Rule<Int>> = [Rule { name: "a", value: 1 }, Rule { name: "b", value: 2 }]
-  for second in 0..=holes {
-    for first in 0..second {
-      for hole in numbered(holes) {
-        when: List<Subset> = [("{first}", [hole]), ("{second}", [hole])]
-        rules.push(Rule { name: "{first} {second} {hole}", when, value: 3 })
-      }
-    }
-  }
-
-  dimensions = numbered(holes + 1).map(pigeon => (pigeon, numbered(holes)))
-  Workload { title: "{holes + 1} pigeons", dimensions, rules, silent: ["a", "b"] }
-}
-
 fn measure(workload: Workload) {
   var rng = random.new(1)
   contexts: List<Context> = List.filled_by(1000, _ => {
@@ -154,7 +123,7 @@ fn main() {
   measure(tenants(5000))
   measure(ranked_tenants(20_000))
   measure(optional_tenants(20_000))
-  measure(flagged_tenants(2000))
+  measure(flagged_tenants(2000, 20))
   measure(grid(100))
   measure(diagonal(10_000))
   measure(nested(1000))

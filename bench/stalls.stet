@@ -4,36 +4,13 @@
 import random
 import specificity { Rule, Subset }
 import tasks
+import /workloads/shapes { flagged_tenants, flags, settled }
 import /workloads/workload { Workload, numbered, rule }
 
 // Each value of each dimension has a rule of its own, and they all agree.
 fn allow_lists(dimensions: [Subset]) -> Workload {
   rules = dimensions.flat_map(((name, values)) => values.map(one => rule(one, 1, [(name, [one])])))
   Workload { title: "{dimensions.size} allow lists", dimensions, rules }
-}
-
-// Two defaults disagree, but the other rules override them everywhere.
-fn settled(title: Str, dimensions: [Subset], rules: List<Rule<Int>>) -> Workload {
-  Workload {
-    title,
-    dimensions,
-    rules: rules + [rule("a", 1, []), rule("b", 2, [])],
-    silent: ["a", "b"],
-  }
-}
-
-fn flags(count: Size) -> List<Subset> { numbered(count, "f").map(flag => (flag, ["on", "off"])) }
-
-fn flagged_tenants(count: Size, flag_count: Size) -> Workload {
-  var rules = List<Rule<Int>>()
-  for at, tenant in numbered(count, "t") {
-    for state in ["on", "off"] {
-      when: List<Subset> = [("tenant", [tenant]), ("f{at % flag_count}", [state])]
-      rules.push(rule("{tenant} {state}", 3, when))
-    }
-  }
-
-  settled("{count} tenants", flags(flag_count) + [("tenant", numbered(count, "t"))], rules)
 }
 
 // A cell of a decision tree, as the values that it allows in each dimension that it has a condition

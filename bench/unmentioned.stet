@@ -2,22 +2,9 @@
 // explanation, or change its answer.
 
 import random
-import specificity { Context, NameError, Rule, Subset }
+import specificity { Context, NameError, Rule }
+import /workloads/shapes { thresholds }
 import /workloads/workload { Workload, numbered }
-
-// Every rule matches the last level and difficulty, and only one wins there.
-fn thresholds() -> Workload {
-  steps = numbered(50)
-  var rules = List<Rule<Int>>()
-  for x in 0..50 {
-    for y in 0..50 {
-      when: List<Subset> = [("level", steps[x..]), ("difficulty", steps[y..])]
-      rules.push(Rule { name: "{x} {y}", when, value: 50 * x + y })
-    }
-  }
-
-  Workload { title: "thresholds", dimensions: [("level", steps), ("difficulty", steps)], rules }
-}
 
 // Just one of these many rules matches.
 fn cells() -> Workload {

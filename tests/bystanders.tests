@@ -3,6 +3,7 @@
 
 import random
 import specificity { Context, Dimensions, Rule, Setting, Subset, equal }
+import /workloads/shapes { pigeons, thresholds }
 import /workloads/workload { numbered, rule }
 
 const bystander_groups = 40
@@ -86,27 +87,15 @@ test "rules that have no bearing on a conflict don't multiply a search's time" {
 
 // It would take hours to find that 15 pigeons don't fit in 14 holes.
 test "a search leaves a hard puzzle if a few other rules settle the defaults" {
-  holes = List.filled_by(14, hole => "{hole}")
-  var declared: List<Subset> = List.filled_by(15, pigeon => ("{pigeon}", holes))
-  var rules: List<Rule<Int>> = [Rule { name: "a", value: 1 }, Rule { name: "b", value: 2 }]
-  for second in 0..15 {
-    for first in 0..second {
-      for hole in holes {
-        when: List<Subset> = [("{first}", [hole]), ("{second}", [hole])]
-        rules.push(Rule { name: "{first} {second} {hole}", when, value: 3 })
-      }
-    }
-  }
-
-  declared.extend([("region", ["us", "eu", "uk"]), ("tier", ["free", "pro"])])
+  var puzzle = pigeons(14)
+  puzzle.dimensions.extend([("region", ["us", "eu", "uk"]), ("tier", ["free", "pro"])])
   for region in ["us", "eu", "uk"] {
     for tier in ["free", "pro"] {
-      when: List<Subset> = [("region", [region]), ("tier", [tier])]
-      rules.push(Rule { name: "{tier} in {region}", when, value: 3 })
+      puzzle.rules.push(rule("{tier} in {region}", 3, [("region", [region]), ("tier", [tier])]))
     }
   }
 
-  expect Setting(Dimensions(declared), rules, equal).audit().is_empty()
+  expect puzzle.setting().audit().is_empty()
 }
 
 // The four rules for pros in Europe settle "europe" and "pro", whatever the experiments are.
@@ -143,15 +132,9 @@ test "an audit isn't held up by experiments that settle nothing, whatever they'r
 }
 
 test "2,500 rules that all match have one winner, wherever 20,000 tenants are declared" {
-  steps = numbered(50)
-  rules = List.filled_by(2500, value => {
-    when: List<Subset> = [("level", steps[value / 50..]), ("difficulty", steps[value % 50..])]
-    Rule { name: "{value / 50} {value % 50}", when, value }
-  })
-
-  var declared: List<Subset> = [("level", steps), ("difficulty", steps)]
-  declared.insert(each(0..=2), ("tenant", numbered(20_000).map(number => "t{number}")))
-  setting = Setting(Dimensions(declared), rules, equal)
+  var workload = thresholds()
+  workload.dimensions.insert(each(0..=2), ("tenant", numbered(20_000, "t")))
+  setting = workload.setting()
   context: Context = [("tenant", "t7"), ("level", "49"), ("difficulty", "49")]
   expect setting.lookup(context) == :found(2499, ["49 49"])
   expect setting.explain(context).losers.size == 2499

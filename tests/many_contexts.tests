@@ -2,7 +2,8 @@
 // time if a call began to list them.
 
 import specificity { Candidate, Context, Dimensions, Rule, Setting, Subset, equal }
-import /workloads/workload { numbered, rule }
+import /workloads/shapes { flagged_tenants }
+import /workloads/workload { Workload, numbered, rule }
 import ./service { shared_rules }
 
 const flag_count = 200
@@ -80,28 +81,18 @@ test "neither call lists the contexts of a few dimensions that have many values"
 
 // A search that split on the flags before the tenants would try all 2^30 of their combinations.
 test "each tenant may have rules for a flag's two values, among rules that all tenants share" {
-  all = numbered(1000, "t")
-  regions = ["us", "eu", "uk"] + List.filled_by(30, number => "region {number}")
-  var declared: List<Subset> = List.filled_by(30, flag => ("flag {flag}", ["off", "on"]))
-  declared.extend([("region", regions), ("tier", ["free", "pro", "ent"]), ("tenant", all)])
-
-  var rules = shared_rules()
+  var tenants = flagged_tenants(1000, 30, :state_first)
+  tenants.rules = tenants.rules.filter(each => not each.when.is_empty()) + shared_rules()
+  regions = ["us", "eu", "uk"] + numbered(30, "region ")
+  tenants.dimensions.insert(30, ("region", regions))
+  tenants.dimensions.insert(31, ("tier", ["free", "pro", "ent"]))
   for region in regions[3..] {
-    rules.push(rule("free in {region}", 1, [("region", [region]), ("tier", ["free"])]))
-  }
-
-  for at, tenant in all {
-    for state in ["off", "on"] {
-      rules.push(rule("{state} for {tenant}", 2, [
-        ("tenant", [tenant]),
-        ("flag {at % 30}", [state]),
-      ]))
-    }
+    tenants.rules.push(rule("free in {region}", 1, [("region", [region]), ("tier", ["free"])]))
   }
 
   has_gap = each(false, true)
-  if has_gap { rules.retain(each => each.name != "on for t700") }
-  plain = Setting(Dimensions(declared), rules, equal)
+  if has_gap { tenants.rules.retain(each => each.name != "on for t700") }
+  plain = tenants.setting()
   expect plain.never_winning() == if has_gap { [] } else { ["default"] }
 
   limit = plain.with_precedence(["tenant"])
@@ -110,41 +101,21 @@ test "each tenant may have rules for a flag's two values, among rules that all t
     == if has_gap { [("tenant", "t700")] } else { [] }
 }
 
-// Two defaults disagree, and each of 2,000 tenants overrides them for both values of one flag.
-fn flag_rules() -> List<Rule<Int>> {
-  var rules: List<Rule<Int>> = [rule("a", 1, []), rule("b", 2, [])]
-  for at, tenant in numbered(2000, "t") {
-    for state in ["on", "off"] {
-      rules.push(rule("{state} for {tenant}", 3, [("f{at % 20}", [state]), ("tenant", [tenant])]))
-    }
-  }
-
-  rules
-}
-
-fn flags_and_tenant() -> Dimensions {
-  var declared: List<Subset> = List.filled_by(20, flag => ("f{flag}", ["on", "off"]))
-  declared.push(("tenant", numbered(2000, "t")))
-  Dimensions(declared)
-}
-
 test "an audit with no precedence doesn't try each combination of the tenants' flags either" {
-  var rules = flag_rules()
-  expect Setting(flags_and_tenant(), rules, equal).audit().is_empty()
-
-  rules.retain(each => each.name != "off for t1234")
-  expect Setting(flags_and_tenant(), rules, equal).audit() is [conflict]
+  tenants = flagged_tenants(2000, 20, :state_first)
+  expect tenants.setting().audit().is_empty()
+  expect tenants.without("off for t1234").setting().audit() is [conflict]
     and conflict.context.has(("tenant", "t1234"))
     and conflict.context.has(("f14", "off"))
 }
 
 test "optional flags don't multiply a search's time, with an optional tenant or without" {
-  var optional = List.filled_by(20, flag => "f{flag}"), rules = flag_rules()
-  for tenant in numbered(2000, "t") { rules.push(rule(tenant, 3, [("tenant", [tenant])])) }
+  var tenants = Workload { ..flagged_tenants(2000, 20, :state_first), optional: numbered(20, "f") }
+  for tenant in numbered(2000, "t") { tenants.rules.push(rule(tenant, 3, [("tenant", [tenant])])) }
   is_tenant_optional = each(false, true)
-  if is_tenant_optional { optional.push("tenant") }
+  if is_tenant_optional { tenants.optional.push("tenant") }
 
-  limit = Setting(flags_and_tenant().with_optional(optional), rules, equal)
+  limit = tenants.setting()
   expect limit.audit().map(conflict => conflict.context.any(choice => choice.0 == "tenant"))
     == if is_tenant_optional { [false] } else { [] }
   expect limit.never_winning() == if is_tenant_optional { [] } else { ["a", "b"] }
