@@ -1,11 +1,14 @@
 #!/bin/sh
-# Runs the largest settings that README.md mentions, in an optimized build. The benchmark checks how
-# many conflicts each audit finds, and how many rules never win. It takes under half a minute, and
-# the limit leaves room for a slow machine.
+# Runs each program in bench/ in an optimized build. They check their own answers and times, which a
+# test can't do, since its clock is simulated. Together they take about half a minute, and the limit
+# leaves room for a slow machine.
 set -eu
 
 folder=$(mktemp -d)
 trap 'rm -rf "$folder"' EXIT
 
-stet build bench/main.stet -o "$folder/bench"
-timeout 240 "$folder/bench"
+for source in bench/*.stet; do
+  program="$folder/$(basename "$source" .stet)"
+  stet build "$source" -o "$program"
+  timeout 240 "$program"
+done

@@ -1,22 +1,7 @@
 #!/bin/sh
 # Adds the package to programs that use it in less usual ways, and releases those.
 set -eu
-
-package=$PWD
-program=$(mktemp -d)
-trap 'rm -rf "$program"' EXIT
-cd "$program"
-
-# A plain build would skip the proofs that a user's release asks of the package.
-release_and_compare() {
-  test -s expected
-  stet release
-  out/main > printed
-  diff expected printed
-}
-
-stet new . tool empty
-stet add "$package" local/specificity
+. test/shared/new_importer.sh
 
 sed 's|^import specificity|import local/specificity|' "$package/tests/other_types/main.stet" > src/main.stet
 cat > expected <<'END'

@@ -1,22 +1,7 @@
 #!/bin/sh
 # Adds the package to programs that limit how they may panic, and releases those.
 set -eu
-
-package=$PWD
-program=$(mktemp -d)
-trap 'rm -rf "$program"' EXIT
-cd "$program"
-
-# A plain build would skip the proofs that a user's release asks of the package.
-release_and_compare() {
-  test -s expected
-  stet release
-  out/main > printed
-  diff expected printed
-}
-
-stet new . tool empty
-stet add "$package" local/specificity
+. test/shared/new_importer.sh
 
 # A program that says it can't panic or loop forever can still look its settings up. The lookup is
 # given any setting and any context, so nothing here rests on what they are.
