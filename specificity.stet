@@ -19,6 +19,7 @@ import ./quoting { quoted }
 import ./ranking { Defeat }
 import ./region { Point }
 import ./scope { Scope }
+import ./survey
 
 // Your dimensions, each with its values. Any number of settings can use the same ones.
 pub type Dimensions = naming.Dimensions
@@ -274,7 +275,7 @@ pub fn Setting.audit(self) -> List<Conflict<Value>> {
       every later in a..@rules.size { conflict.first.rule < @rules[later].name }
     }
 
-    rivals = ranking.later_overlapping(index, a)
+    rivals = survey.later_overlapping(index, a)
     for at, b in rivals {
       invariant every conflict in conflicts { @is_shown_by_its_context(conflict) }
       invariant every done in 0..a {
@@ -289,7 +290,7 @@ pub fn Setting.audit(self) -> List<Conflict<Value>> {
       }
 
       if not @disagree(a, b) { continue }
-      point = ranking.tied_point(index, @precedence, edit stronger, a, b) else continue
+      point = survey.tied_point(index, @precedence, edit stronger, a, b) else continue
       context = @dimensions.context_of(point)
       conflicts.push(Conflict { first: @candidate(a), second: @candidate(b), context })
     }
@@ -322,7 +323,7 @@ pub fn Setting.never_winning(self) -> List<Text> {
         == (other < rule and every point: Point { not @wins_at(other, point) })
     }
 
-    if not ranking.ever_wins(index, @precedence, rule) { names.push(@rules[rule].name) }
+    if not survey.ever_wins(index, @precedence, rule) { names.push(@rules[rule].name) }
   }
 
   names
