@@ -11,7 +11,6 @@ must terminate
 
 part proofs/shuffles, proofs/winners
 
-import bitset { BitSet }
 import ./dimensions as naming
 import ./index { Index }
 import ./precedence { Precedence, rank_alike, without_unmentioned }
@@ -19,7 +18,7 @@ import ./quoting { quoted }
 import ./ranking { Defeat }
 import ./region { Point }
 import ./scope { Scope }
-import ./survey
+import ./survey { BeaterCache }
 
 // Your dimensions, each with its values. Any number of settings can use the same ones.
 pub type Dimensions = naming.Dimensions
@@ -269,7 +268,7 @@ pub fn Setting.audit(self) -> List<Conflict<Value>> {
   claim are_in_order(result)
 
   index = Index(@scopes, @dimensions.space())
-  var conflicts = List<Conflict<Value>>(), stronger = Map<Size, BitSet>()
+  var conflicts = List<Conflict<Value>>(), beaters = BeaterCache()
   for a in 0..@rules.size {
     invariant every conflict in conflicts {
       every later in a..@rules.size { conflict.first.rule < @rules[later].name }
@@ -290,7 +289,7 @@ pub fn Setting.audit(self) -> List<Conflict<Value>> {
       }
 
       if not @disagree(a, b) { continue }
-      point = survey.tied_point(index, @precedence, edit stronger, a, b) else continue
+      point = survey.tied_point(index, @precedence, edit beaters, a, b) else continue
       context = @dimensions.context_of(point)
       conflicts.push(Conflict { first: @candidate(a), second: @candidate(b), context })
     }

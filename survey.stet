@@ -1,5 +1,8 @@
 // Where rules win, over all contexts. A rule is a position in a list of scopes, and its value plays
 // no part here.
+//
+// A rule's *beaters* are the rules that beat it. It wins at just those of its points that none of
+// its beaters has, so each question here becomes a search for such a point.
 
 import bitset { BitSet }
 import ./index { Index }
@@ -8,6 +11,89 @@ import ./ranking { is_ascending, wins_at }
 import ./region { Point, subset_is_within }
 import ./scope { Scope, conditions_decide, conditions_give_the_points, mentions }
 import ./search
+
+// An audit asks about the same rule in many pairs, so this keeps each rule's beaters from the first
+// pair that needs them. It doesn't hold the index and the precedence too, because an importer's
+// release then needs a long search to prove that the audit's loops leave those alone.
+pub type BeaterCache { by_rule: Map<Size, BitSet> }
+
+pub fn BeaterCache.new() -> BeaterCache { BeaterCache { by_rule: Map() } }
+
+// Returns a point where rules a and b are both winners, if there is one.
+pub fn tied_point(
+  index: Index,
+  precedence: [Size],
+  edit cache: BeaterCache,
+  a: Size,
+  b: Size,
+) -> Point? {
+  proved require a < index.scopes.size and b < index.scopes.size
+  proved require precedence.all(dimension => dimension < index.dimension_count())
+  proved require cache.is_right_for(index.scopes, precedence)
+  claim cache.is_right_for(index.scopes, precedence)
+  claim if result is some(point) {
+    wins_at(index.scopes, precedence, a, point) and wins_at(index.scopes, precedence, b, point)
+  } else {
+    every point: Point {
+      not (wins_at(index.scopes, precedence, a, point)
+        and wins_at(index.scopes, precedence, b, point))
+    }
+  }
+
+  // The search would find this too, but only after listing all of a broad rule's beaters.
+  if advantage(index.scopes[a], index.scopes[b], precedence) is not none { return none }
+  if advantage(index.scopes[b], index.scopes[a], precedence) is not none { return none }
+
+  if not cache.by_rule.has(a) { cache.by_rule[a] = beaters_of(index, precedence, a) }
+  if not cache.by_rule.has(b) { cache.by_rule[b] = beaters_of(index, precedence, b) }
+
+  // A broad rule may have thousands of beaters, of which only those near the overlap can matter.
+  overlap = index.scopes[a].part_of(index.region_of(b))
+  var near = copy cache.by_rule[a]
+  near.add_all(cache.by_rule[b])
+  near.retain_all(index.near(overlap))
+  beaters = near.list()
+  prove every point: Point {
+    overlap.has_point(point)
+      == (index.scopes[a].has_point(point) and index.scopes[b].has_point(point))
+  }
+
+  prove every scope in index.scopes {
+    every point: Point {
+      if overlap.has_point(point) { scope.admits(point) == scope.has_point(point) }
+    }
+  } by {
+    conditions_give_the_points(scope)
+  }
+
+  prove are_beaters_of(cache.by_rule[a], index.scopes[a], index.scopes, precedence)
+  prove are_beaters_of(cache.by_rule[b], index.scopes[b], index.scopes, precedence)
+  prove every point: Point {
+    if overlap.has_point(point) {
+      search.is_covered(index.scopes, beaters, point)
+        == not (wins_at(index.scopes, precedence, a, point)
+          and wins_at(index.scopes, precedence, b, point))
+    }
+  }
+
+  search.uncovered_point(overlap, index.scopes, beaters)
+}
+
+// Whether the rule is a winner anywhere.
+pub fn ever_wins(index: Index, precedence: [Size], rule: Size) -> Bool {
+  require rule < index.scopes.size
+  proved require precedence.all(dimension => dimension < index.dimension_count())
+  claim result == any point: Point { wins_at(index.scopes, precedence, rule, point) }
+
+  beaters = beaters_of(index, precedence, rule).list()
+  prove every scope in index.scopes {
+    every point: Point {
+      scope.has_point(point) == (index.space.has_point(point) and scope.admits(point))
+    }
+  }
+
+  search.uncovered_point(index.region_of(rule), index.scopes, beaters) is not none
+}
 
 // Returns the rules after this one that match any point in common with it, in order.
 pub fn later_overlapping(index: Index, rule: Size) -> List<Size> {
@@ -26,114 +112,35 @@ pub fn later_overlapping(index: Index, rule: Size) -> List<Size> {
   index.later_overlapping(rule).list().filter(other => rule < other < index.scopes.size)
 }
 
-// Returns a point where rules a and b are both winners, if there is one. That's a point in both
-// their scopes, and in none that beats either. `stronger` keeps the rules that beat each one, from
-// the first pair that needs them.
-pub fn tied_point(
-  index: Index,
-  precedence: [Size],
-  edit stronger: Map<Size, BitSet>,
-  a: Size,
-  b: Size,
-) -> Point? {
-  proved require a < index.scopes.size and b < index.scopes.size
-  proved require precedence.all(dimension => dimension < index.dimension_count())
-  proved require lists_stronger(index.scopes, precedence, stronger)
-  claim lists_stronger(index.scopes, precedence, stronger)
-  claim if result is some(point) {
-    wins_at(index.scopes, precedence, a, point) and wins_at(index.scopes, precedence, b, point)
-  } else {
-    every point: Point {
-      not (wins_at(index.scopes, precedence, a, point)
-        and wins_at(index.scopes, precedence, b, point))
-    }
-  }
-
-  // The search would find this too, but only after listing all that a broad rule gives way to.
-  if advantage(index.scopes[a], index.scopes[b], precedence) is not none { return none }
-  if advantage(index.scopes[b], index.scopes[a], precedence) is not none { return none }
-
-  if not stronger.has(a) { stronger[a] = rules_that_beat(index, precedence, a) }
-  if not stronger.has(b) { stronger[b] = rules_that_beat(index, precedence, b) }
-
-  // A broad rule may give way to thousands, of which only those near the overlap can matter.
-  overlap = index.scopes[a].part_of(index.region_of(b))
-  var overriding = copy stronger[a]
-  overriding.add_all(stronger[b])
-  overriding.retain_all(index.near(overlap))
-  covers = overriding.list()
-  prove every point: Point {
-    overlap.has_point(point)
-      == (index.scopes[a].has_point(point) and index.scopes[b].has_point(point))
-  }
-
-  prove every scope in index.scopes {
-    every point: Point {
-      if overlap.has_point(point) { scope.admits(point) == scope.has_point(point) }
-    }
-  } by {
-    conditions_give_the_points(scope)
-  }
-
-  prove has_stronger(index.scopes, precedence, index.scopes[a], stronger[a])
-  prove has_stronger(index.scopes, precedence, index.scopes[b], stronger[b])
-  prove every point: Point {
-    if overlap.has_point(point) {
-      search.is_covered(index.scopes, covers, point)
-        == not (wins_at(index.scopes, precedence, a, point)
-          and wins_at(index.scopes, precedence, b, point))
-    }
-  }
-
-  search.uncovered_point(overlap, index.scopes, covers)
-}
-
-// Whether the rule is a winner anywhere, which is at a point of its scope that's in none that
-// beats it.
-pub fn ever_wins(index: Index, precedence: [Size], rule: Size) -> Bool {
+fn beaters_of(index: Index, precedence: [Size], rule: Size) -> BitSet {
   require rule < index.scopes.size
   proved require precedence.all(dimension => dimension < index.dimension_count())
-  claim result == any point: Point { wins_at(index.scopes, precedence, rule, point) }
-
-  stronger = rules_that_beat(index, precedence, rule).list()
-  prove every scope in index.scopes {
-    every point: Point {
-      scope.has_point(point) == (index.space.has_point(point) and scope.admits(point))
-    }
-  }
-
-  search.uncovered_point(index.region_of(rule), index.scopes, stronger) is not none
-}
-
-fn rules_that_beat(index: Index, precedence: [Size], rule: Size) -> BitSet {
-  require rule < index.scopes.size
-  proved require precedence.all(dimension => dimension < index.dimension_count())
-  claim has_stronger(index.scopes, precedence, index.scopes[rule], result)
+  claim are_beaters_of(result, index.scopes[rule], index.scopes, precedence)
 
   scope = index.scopes[rule]
-  others = challengers(index, precedence, rule).list()
-  var stronger = BitSet.new()
+  others = possible_beaters(index, precedence, rule).list()
+  var beaters = BitSet.new()
   for at, other in others {
     invariant every listed: Size {
-      if stronger.has(listed) { listed < index.scopes.size }
+      if beaters.has(listed) { listed < index.scopes.size }
     }
 
     invariant every done in 0..index.scopes.size {
       if scope.region.is_inhabited() and index.scopes[done].region.is_inhabited() {
-        stronger.has(done)
+        beaters.has(done)
           == (others[..at].has(done) and beats(index.scopes[done].region, scope.region, precedence))
       }
     }
 
-    if advantage(index.scopes[other], scope, precedence) is not none { stronger.add(other) }
+    if advantage(index.scopes[other], scope, precedence) is not none { beaters.add(other) }
   }
 
-  stronger
+  beaters
 }
 
 // Returns every rule that overlaps this one and beats it, and perhaps some others. It goes by the
 // dimensions that they mention, so two long lists of rules that merely cross aren't compared.
-fn challengers(index: Index, precedence: [Size], rule: Size) -> BitSet {
+fn possible_beaters(index: Index, precedence: [Size], rule: Size) -> BitSet {
   proved require rule < index.scopes.size
   proved require precedence.all(dimension => dimension < index.dimension_count())
   claim every other: Size {
@@ -227,25 +234,23 @@ fn may_be_ahead(index: Index, precedence: [Size], rule: Size) -> BitSet {
   found
 }
 
-// Each set has the rules that beat its key, as far as they match any point in common.
-pub spec fn lists_stronger(
-  scopes: [Scope],
-  precedence: [Size],
-  stronger: Map<Size, BitSet>,
-) -> Bool {
-  every rule, others in stronger {
-    rule < scopes.size and has_stronger(scopes, precedence, scopes[rule], others)
+// The rest of this file defines the terms that the claims above use. None of it runs.
+
+pub spec fn BeaterCache.is_right_for(self, scopes: [Scope], precedence: [Size]) -> Bool {
+  every rule, beaters in @by_rule {
+    rule < scopes.size and are_beaters_of(beaters, scopes[rule], scopes, precedence)
   }
 }
 
-spec fn has_stronger(scopes: [Scope], precedence: [Size], scope: Scope, stronger: BitSet) -> Bool {
+// Of the rules that share a point with the scope, the set has just those that beat it.
+spec fn are_beaters_of(rules: BitSet, scope: Scope, scopes: [Scope], precedence: [Size]) -> Bool {
   (every listed: Size {
-    if stronger.has(listed) { listed < scopes.size }
+    if rules.has(listed) { listed < scopes.size }
   })
     and every other in 0..scopes.size {
       every point: Point {
         if scope.has_point(point) and scopes[other].has_point(point) {
-          stronger.has(other) == beats(scopes[other].region, scope.region, precedence)
+          rules.has(other) == beats(scopes[other].region, scope.region, precedence)
         }
       }
     }
