@@ -2,6 +2,7 @@
 // position in a list of scopes.
 
 import bitset { BitSet }
+import ./order { is_ascending }
 import ./region { Point, Region }
 import ./scope { Condition, Scope, mentions }
 
@@ -141,21 +142,37 @@ pub fn Index.near(self, region: Region) -> BitSet {
   near
 }
 
-// Returns the rules after this one that match any point in common with it.
-pub fn Index.later_overlapping(self, rule: Size) -> BitSet {
+// Returns the rules after this one that match any point in common with it, in order.
+pub fn Index.later_overlapping(self, rule: Size) -> List<Size> {
   require rule < @scopes.size
-  claim every other: Size {
-    if result.has(other) { rule < other < @scopes.size }
-  }
-
+  claim result.all(other => rule < other < @scopes.size)
+  claim is_ascending(result)
   claim every other in rule + 1..@scopes.size {
     every point: Point {
       if @scopes[rule].has_point(point) and @scopes[other].has_point(point) { result.has(other) }
     }
   }
 
+  // An importer's release proves the first two claims again, and that's only quick with the loop in
+  // another function and with this filter, which drops nothing.
+  @overlapping(rule, start: rule + 1).list().filter(other => rule < other < @scopes.size)
+}
+
+// Returns the rules from `start` on that match any point in common with this one.
+fn Index.overlapping(self, rule: Size, start: Size) -> BitSet {
+  require rule < @scopes.size
+  claim every other: Size {
+    if result.has(other) { start <= other < @scopes.size }
+  }
+
+  claim every other in start..@scopes.size {
+    every point: Point {
+      if @scopes[rule].has_point(point) and @scopes[other].has_point(point) { result.has(other) }
+    }
+  }
+
   var found = @near(@region_of(rule))
-  found.remove_all(BitSet.new().complement(rule + 1))
+  found.remove_all(BitSet.new().complement(start))
   for condition in @scopes[rule].conditions {
     // `near` has already compared two conditions, unless one of them allows too many values.
     column = @columns[condition.dimension]

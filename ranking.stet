@@ -1,6 +1,7 @@
 // Which rules are the winners in one context, and why the others lose. A rule is a position in a
 // list of scopes, and its value plays no part here.
 
+import ./order { is_ascending }
 import ./precedence { Advantage, advantage, beating_is_an_order, beats, is_reason }
 import ./region { Point, Region }
 import ./scope { Scope, share_a_space }
@@ -45,12 +46,6 @@ pub spec fn Defeat.holds_at(self, scopes: [Scope], precedence: [Size], point: [S
 // This is always so of a setting's scopes and a context that it accepts.
 spec fn share_a_space_with(scopes: [Scope], point: [Size]) -> Bool {
   share_a_space(scopes) and every scope in scopes { scope.space.has_point(point) }
-}
-
-pub spec fn is_ascending(rules: [Size]) -> Bool {
-  every later in 0..rules.size {
-    every earlier in 0..later { rules[earlier] < rules[later] }
-  }
 }
 
 // Returns the rules that match the point and that no rule which matches it beats, in order.

@@ -274,7 +274,7 @@ pub fn Setting.audit(self) -> List<Conflict<Value>> {
       every later in a..@rules.size { conflict.first.rule < @rules[later].name }
     }
 
-    rivals = survey.later_overlapping(index, a)
+    rivals = index.later_overlapping(a)
     for at, b in rivals {
       invariant every conflict in conflicts { @is_shown_by_its_context(conflict) }
       invariant every done in 0..a {

@@ -7,7 +7,7 @@
 import bitset { BitSet }
 import ./index { Index }
 import ./precedence { advantage, beats, is_ahead_at }
-import ./ranking { is_ascending, wins_at }
+import ./ranking { wins_at }
 import ./region { Point, subset_is_within }
 import ./scope { Scope, conditions_decide, conditions_give_the_points, mentions }
 import ./search
@@ -93,23 +93,6 @@ pub fn ever_wins(index: Index, precedence: [Size], rule: Size) -> Bool {
   }
 
   search.uncovered_point(index.region_of(rule), index.scopes, beaters) is not none
-}
-
-// Returns the rules after this one that match any point in common with it, in order.
-pub fn later_overlapping(index: Index, rule: Size) -> List<Size> {
-  require rule < index.scopes.size
-  claim result.all(other => rule < other < index.scopes.size)
-  claim is_ascending(result)
-  claim every other in rule + 1..index.scopes.size {
-    every point: Point {
-      if index.scopes[rule].has_point(point) and index.scopes[other].has_point(point) {
-        result.has(other)
-      }
-    }
-  }
-
-  // The filter drops nothing, but makes the first claim quick enough for an importer's release.
-  index.later_overlapping(rule).list().filter(other => rule < other < index.scopes.size)
 }
 
 fn beaters_of(index: Index, precedence: [Size], rule: Size) -> BitSet {
