@@ -1,5 +1,9 @@
 // Which rules are the winners in one context, and why the others lose. A rule is a position in a
 // list of scopes, and its value plays no part here.
+//
+// Most claims here begin `if in_one_space`, which is always so when a Setting calls. It can't be a
+// `require`, since a running program doesn't keep a scope's space. It isn't a `proved require`
+// because every importer's release would prove that again, and be slower for it.
 
 import ./order { is_ascending }
 import ./precedence { Advantage, advantage, beating_is_an_order, beats, is_reason }
@@ -43,7 +47,7 @@ pub spec fn Defeat.holds_at(self, scopes: [Scope], precedence: [Size], point: [S
     }
 }
 
-// This is always so of a setting's scopes and a context that it accepts.
+// The scopes all have the same space, and the point is in it.
 spec fn share_a_space_with(scopes: [Scope], point: [Size]) -> Bool {
   share_a_space(scopes) and every scope in scopes { scope.space.has_point(point) }
 }
@@ -52,23 +56,25 @@ spec fn share_a_space_with(scopes: [Scope], point: [Size]) -> Bool {
 pub fn winners(scopes: [Scope], precedence: [Size], point: Point) -> List<Size> {
   require scopes.all(scope => scope.dimension_count == point.size)
   require precedence.all(dimension => dimension < point.size)
-  spec fits = share_a_space_with(scopes, point)
+  spec in_one_space = share_a_space_with(scopes, point)
 
   // A later claim implies this one, but is too long to prove an index in an importer's release.
   claim result.all(rule => rule < scopes.size)
   claim every rule in result { scopes[rule].admits(point) }
-  claim if fits {
+  claim if in_one_space {
     every rule in result { wins_at(scopes, precedence, rule, point) }
   }
 
-  claim if fits {
+  claim if in_one_space {
     every rule in 0..scopes.size {
       if wins_at(scopes, precedence, rule, point) { result.has(rule) }
     }
   }
 
   claim is_ascending(result)
-  claim if fits and any scope in scopes { scope.has_point(point) } { not result.is_empty() } by {
+  claim if in_one_space and any scope in scopes { scope.has_point(point) } {
+    not result.is_empty()
+  } by {
     each_loser_has_a_winner(scopes, precedence, point)
   }
 
@@ -81,13 +87,13 @@ pub fn winners(scopes: [Scope], precedence: [Size], point: Point) -> List<Size> 
   if precedence.is_empty() { return candidates }
 
   proof each_loser_has_a_winner(scopes, precedence, point)
-  prove if fits {
+  prove if in_one_space {
     every rule in 0..scopes.size {
       if wins_at(scopes, precedence, rule, point) { candidates.has(rule) }
     }
   }
 
-  prove if fits {
+  prove if in_one_space {
     every rule in candidates {
       if not wins_at(scopes, precedence, rule, point) {
         any other in candidates { beats(scopes[other].region, scopes[rule].region, precedence) }
@@ -95,7 +101,7 @@ pub fn winners(scopes: [Scope], precedence: [Size], point: Point) -> List<Size> 
     }
   }
 
-  prove if fits {
+  prove if in_one_space {
     every rule in candidates { scopes[rule].region.is_inhabited() }
   }
 
@@ -107,15 +113,15 @@ pub fn winners(scopes: [Scope], precedence: [Size], point: Point) -> List<Size> 
 // Returns the rules that match the point and have no narrower rule that matches it, in order.
 fn most_specific(scopes: [Scope], point: Point) -> List<Size> {
   require scopes.all(scope => scope.dimension_count == point.size)
-  spec fits = share_a_space_with(scopes, point)
+  spec in_one_space = share_a_space_with(scopes, point)
 
   claim result.all(rule => rule < scopes.size)
   claim every rule in result { scopes[rule].admits(point) }
-  claim if fits {
+  claim if in_one_space {
     every rule in result { is_most_specific_at(scopes, rule, point) }
   }
 
-  claim if fits {
+  claim if in_one_space {
     every rule in 0..scopes.size {
       if is_most_specific_at(scopes, rule, point) { result.has(rule) }
     }
@@ -126,11 +132,11 @@ fn most_specific(scopes: [Scope], point: Point) -> List<Size> {
   var matching = List<Size>()
   for rule, scope in scopes {
     invariant every found in matching { found < rule and scopes[found].admits(point) }
-    invariant if fits {
+    invariant if in_one_space {
       every found in matching { scopes[found].has_point(point) }
     }
 
-    invariant if fits {
+    invariant if in_one_space {
       every done in 0..rule {
         if scopes[done].has_point(point) { matching.has(done) }
       }
@@ -148,15 +154,15 @@ fn most_specific(scopes: [Scope], point: Point) -> List<Size> {
 pub fn defeats(scopes: [Scope], precedence: [Size], point: Point) -> List<Defeat> {
   require scopes.all(scope => scope.dimension_count == point.size)
   require precedence.all(dimension => dimension < point.size)
-  spec fits = share_a_space_with(scopes, point)
+  spec in_one_space = share_a_space_with(scopes, point)
 
   claim result.all(defeat => defeat.loser < scopes.size and defeat.winner < scopes.size)
   claim result.all(defeat => defeat.reason is not :dimension(dimension) or dimension < point.size)
-  claim if fits {
+  claim if in_one_space {
     every defeat in result { defeat.holds_at(scopes, precedence, point) }
   }
 
-  claim if fits {
+  claim if in_one_space {
     every rule in 0..scopes.size {
       if loses_at(scopes, precedence, rule, point) {
         any defeat in result { defeat.loser == rule }
@@ -177,11 +183,11 @@ pub fn defeats(scopes: [Scope], precedence: [Size], point: Point) -> List<Defeat
   for loser, scope in scopes {
     // The defeats so far are true, and are those of just the losers before this one.
     invariant every defeat in found { defeat.loser < loser }
-    invariant if fits {
+    invariant if in_one_space {
       every defeat in found { defeat.holds_at(scopes, precedence, point) }
     }
 
-    invariant if fits {
+    invariant if in_one_space {
       every done in 0..loser {
         if loses_at(scopes, precedence, done, point) {
           any defeat in found { defeat.loser == done }
@@ -191,7 +197,7 @@ pub fn defeats(scopes: [Scope], precedence: [Size], point: Point) -> List<Defeat
 
     if not scope.contains(point) { continue }
     for at, winner in winning {
-      invariant if fits {
+      invariant if in_one_space {
         every earlier in winning[..at] {
           not beats(scopes[earlier].region, scope.region, precedence)
         }
