@@ -272,7 +272,7 @@ internal fn Dimensions.space(self) -> Region {
 internal fn Dimensions.region_of(self, conditions: [Subset]) -> Region fails NameError {
   claim succeeds == @accepts_conditions(conditions)
   claim if succeeds { result.allowed.size == @count() }
-  claim if succeeds { result.is_part_of(@space()) }
+  claim if succeeds { result.is_within(@space()) }
   claim if succeeds {
     every point: Point { result.has_point(point) == @matches(conditions, point) }
   }

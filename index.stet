@@ -221,7 +221,7 @@ pub fn Index.region_of(self, rule: Size) -> Region {
   claim result.allowed.size == @dimension_count()
   claim every point: Point { result.has_point(point) == @scopes[rule].has_point(point) }
 
-  @scopes[rule].part_of(@space)
+  @scopes[rule].intersection(@space)
 }
 
 fn Column.under_any(self, values: BitSet) -> BitSet {

@@ -12,7 +12,8 @@ pub type Precedence = List<Size>
 // Why one rule beats another: it's more specific, or this dimension of the precedence decided.
 pub type Advantage = more_specific | dimension(Size)
 
-// The spec's meaning of "beats".
+// A more specific rule beats a broader one, and where neither is, the precedence decides. SPEC.md
+// has no precedence, so this follows the rule on beating in NOTES.md.
 pub spec fn beats(a: Region, b: Region, precedence: [Size]) -> Bool {
   a.is_strict_subset_of(b)
     or (not b.is_strict_subset_of(a)
@@ -75,7 +76,7 @@ pub fn advantage(a: Scope, b: Scope, precedence: [Size]) -> Advantage? {
   if a.is_narrower_than(b) { return :more_specific }
 
   // If b is the narrower, a has all of b's values in every dimension, so it can't win below.
-  prove if are_comparable and b.region.is_subset_of(a.region) { b.region.is_part_of(a.region) } by {
+  prove if are_comparable and b.region.is_subset_of(a.region) { b.region.is_within(a.region) } by {
     subset_is_within(b.region, a.region)
   }
 

@@ -33,7 +33,7 @@ pub spec fn Region.is_inhabited(self) -> Bool {
 
 // This region has only values that the other has. Unlike a subset of the points, that says
 // something of an empty region too.
-pub spec fn Region.is_part_of(self, other: Region) -> Bool {
+pub spec fn Region.is_within(self, other: Region) -> Bool {
   @allowed.size == other.allowed.size
     and every dimension in 0..@allowed.size { @is_within_in(other, dimension) }
 }

@@ -4,13 +4,13 @@ import bitset { BitSet }
 import ./region { Point, Region }
 import ./scope { Scope }
 
-// Bit n is set if value n is left out, so the small numbers that tests favor give large regions.
-pub type LeftOut = Int where 0 <= it <= 7
+// Bit n is set if value n is excluded, so the small numbers that tests favor give large regions.
+pub type Exclusions = Int where 0 <= it <= 7
 
-pub data Sample { left_out: [LeftOut; 3] }
+pub data Sample { excluded: [Exclusions; 3] }
 
 pub fn Sample.region(self) -> Region {
-  region_of(@left_out.map(mask => [Size(0), 1, 2].filter(value => (mask >> value) & 1 == 0)))
+  region_of(@excluded.map(mask => [Size(0), 1, 2].filter(value => (mask >> value) & 1 == 0)))
 }
 
 pub fn Sample.scope(self) -> Scope { Scope(@region(), space_of(3, 3)) }

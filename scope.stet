@@ -1,5 +1,7 @@
-// The contexts that a rule matches, kept as just its conditions. So a dimension costs a rule no
-// time or memory unless the rule mentions it.
+// The contexts that a rule matches, kept as just its conditions. So a dimension that the rule
+// doesn't mention takes no memory here, and no time when a lookup tests or compares the rule. It
+// does take time whenever the rule's whole region is built, as it is to make a scope and for each
+// search.
 
 import bitset { BitSet }
 import ./region { Point, Region, left_out, subset_is_within }
@@ -15,12 +17,12 @@ pub type Scope {
   pub readonly region: ProofOnly<Region>,
   pub readonly space: ProofOnly<Region>,
 } where conditions.all(condition => condition.dimension < dimension_count)
-  claim @region.allowed.size == @dimension_count and @region.is_part_of(@space)
+  claim @region.allowed.size == @dimension_count and @region.is_within(@space)
   claim every condition in @conditions { condition.describes(@region, @space) }
   claim every dimension in 0..@dimension_count {
     mentions(@conditions, dimension) or @space.is_within_in(@region, dimension)
   }
-  claim are_in_order(@conditions)
+  claim are_in_order_of_dimension(@conditions)
 
 // The condition has the region's values in its dimension, which are fewer than the space's.
 spec fn Condition.describes(self, region: Region, space: Region) -> Bool {
@@ -34,7 +36,7 @@ pub spec fn mentions(conditions: [Condition], dimension: Int) -> Bool {
   any condition in conditions { condition.dimension == dimension }
 }
 
-spec fn are_in_order(conditions: [Condition]) -> Bool {
+spec fn are_in_order_of_dimension(conditions: [Condition]) -> Bool {
   every later in 0..conditions.size {
     every earlier in 0..later { conditions[earlier].dimension < conditions[later].dimension }
   }
@@ -57,7 +59,7 @@ pub spec fn Condition.admits(self, point: [Size]) -> Bool {
 
 pub fn Scope.new(region: Region, space: Region) -> Scope {
   require region.allowed.size == space.allowed.size
-  proved require region.is_part_of(space)
+  proved require region.is_within(space)
   claim result.dimension_count == space.allowed.size
   claim identical(result.region, region) and identical(result.space, space)
 
@@ -108,7 +110,7 @@ pub fn Scope.reaches(self, region: Region) -> Bool {
 }
 
 // Returns the points of the region that meet every condition.
-pub fn Scope.part_of(self, take region: Region) -> Region {
+pub fn Scope.intersection(self, take region: Region) -> Region {
   require region.allowed.size == @dimension_count
   claim result.allowed.size == @dimension_count
   claim every point: Point {
@@ -148,7 +150,7 @@ pub fn Scope.is_narrower_than(self, other: Scope) -> Bool {
 }
 
 fn Scope.is_within(self, other: Scope) -> Bool {
-  claim if identical(@space, other.space) { result == @region.is_part_of(other.region) }
+  claim if identical(@space, other.space) { result == @region.is_within(other.region) }
 
   proof conditions_decide(self, other)
 
@@ -195,10 +197,10 @@ fn has_values(whole: BitSet, part: BitSet) -> Bool {
   whole.has_all(values)
 }
 
-// Only b's conditions can keep a from being part of it, and a has to mention their dimensions.
+// Only b's conditions can keep a from being within it, and a has to mention their dimensions.
 pub proof fn conditions_decide(a: Scope, b: Scope) {
   claim if identical(a.space, b.space) {
-    a.region.is_part_of(b.region)
+    a.region.is_within(b.region)
       == every needed in b.conditions { a.region.is_within_in(b.region, needed.dimension) }
   }
 

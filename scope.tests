@@ -23,8 +23,8 @@ test "a scope reaches a region that has points if they share one" (a: Sample, b:
     == all_points().any(point => is_in(point, a.region()) and is_in(point, b.region()))
 }
 
-test "a scope's part of a region has the points that are in both" (a: Sample, b: Sample) {
-  both = a.scope().part_of(b.region())
+test "a scope's intersection with a region has the points that are in both" (a: Sample, b: Sample) {
+  both = a.scope().intersection(b.region())
   for point in all_points() {
     expect is_in(point, both) == (is_in(point, a.region()) and is_in(point, b.region()))
   }

@@ -20,7 +20,7 @@ pub spec fn is_covered(scopes: [Scope], covers: [Size], point: [Size]) -> Bool {
   any cover in covers { cover < scopes.size and scopes[cover].admits(point) }
 }
 
-spec fn Piece.fits(self, scopes: [Scope]) -> Bool {
+spec fn Piece.is_valid_for(self, scopes: [Scope]) -> Bool {
   (every scope in scopes { scope.dimension_count == @region.allowed.size })
     and every cover in @covers { cover < scopes.size }
 }
@@ -35,9 +35,9 @@ spec fn Piece.is_open(self, scopes: [Scope]) -> Bool {
 }
 
 // This piece has some of the whole's values in one dimension, and is otherwise the same.
-spec fn Piece.is_part_of(self, whole: Piece, dimension: Int) -> Bool {
+spec fn Piece.is_cut_from(self, whole: Piece, dimension: Int) -> Bool {
   @covers == whole.covers
-    and @region.is_part_of(whole.region)
+    and @region.is_within(whole.region)
     and 0 <= dimension < @region.allowed.size
     and (any value: Size { @region.allowed[dimension].has(value) })
     and every other in 0..@region.allowed.size {
@@ -96,12 +96,12 @@ pub fn uncovered_point(take region: Region, scopes: [Scope], take covers: List<S
   var guide = Guide(region.allowed.size)
   var pending: List<Piece> = [Piece { region, covers }]
   while pending.pop() is some(next) {
-    decreases pending.sum(waiting => waiting.weight())
+    decreases pending.sum(waiting => waiting.work_bound())
 
     // An importer's release proves this loop again, and can't work these sizes out by itself.
     invariant guide.dimension_count() == whole.region.allowed.size
     invariant every waiting in pending {
-      waiting.fits(scopes) and waiting.region.allowed.size == whole.region.allowed.size
+      waiting.is_valid_for(scopes) and waiting.region.allowed.size == whole.region.allowed.size
     }
 
     invariant if whole.is_open(scopes) {
@@ -143,16 +143,16 @@ pub fn uncovered_point(take region: Region, scopes: [Scope], take covers: List<S
 // then still a region. It drops the covers that miss the piece, and returns none if one covers it
 // all.
 fn simplified(take piece: Piece, scopes: [Scope], edit guide: Guide) -> Piece? {
-  proved require piece.fits(scopes) and guide.dimension_count() == piece.region.allowed.size
+  proved require piece.is_valid_for(scopes) and guide.dimension_count() == piece.region.allowed.size
   claim guide.dimension_count() == (old guide).dimension_count()
   claim if result is some(rest) {
-    rest.fits(scopes)
+    rest.is_valid_for(scopes)
       and rest.region.allowed.size == guide.dimension_count()
       and is_partly_in_each(rest.region, scopes, rest.covers)
   }
 
-  claim if result is some(rest) { rest.weight() <= (old piece).weight() } by {
-    if result is some(rest) { part_is_no_heavier(rest, old piece) }
+  claim if result is some(rest) { rest.work_bound() <= (old piece).work_bound() } by {
+    if result is some(rest) { part_is_no_more_work(rest, old piece) }
   }
 
   claim every point: Point {
@@ -165,8 +165,8 @@ fn simplified(take piece: Piece, scopes: [Scope], edit guide: Guide) -> Piece? {
   loop {
     decreases covers.size
 
-    // Values are only ever taken away, which is why the piece gets no heavier.
-    invariant region.is_part_of(whole.region)
+    // Values are only ever taken away, which is why the piece's work bound doesn't grow.
+    invariant region.is_within(whole.region)
 
     var remaining = List<Size>(), has_shrunk = false
     for at, cover in covers {
@@ -222,7 +222,7 @@ fn way_out(region: Region, cover: Scope, start: Size) -> Size? {
 // Takes the guide's split if both of its halves have values, so that nothing has to be proved of
 // the guide. Otherwise it splits along an edge of the first cover.
 fn choose_split(piece: Piece, scopes: [Scope], guide: Guide) -> Split {
-  proved require piece.fits(scopes) and guide.dimension_count() == piece.region.allowed.size
+  proved require piece.is_valid_for(scopes) and guide.dimension_count() == piece.region.allowed.size
   proved require not piece.covers.is_empty()
   proved require is_partly_in_each(piece.region, scopes, piece.covers)
   claim divides(result, piece.region)
@@ -240,8 +240,9 @@ fn choose_split(piece: Piece, scopes: [Scope], guide: Guide) -> Split {
 // Returns the half that's on the split's side, and then the other.
 fn halves(piece: Piece, split: Split) -> (Piece, Piece) {
   proved require divides(split, piece.region)
-  claim result.0.is_part_of(piece, split.dimension) and result.1.is_part_of(piece, split.dimension)
-  claim result.0.weight() + result.1.weight() < piece.weight()
+  claim result.0.is_cut_from(piece, split.dimension)
+    and result.1.is_cut_from(piece, split.dimension)
+  claim result.0.work_bound() + result.1.work_bound() < piece.work_bound()
   claim every point: Point {
     piece.region.has_point(point)
       == (result.0.region.has_point(point) or result.1.region.has_point(point))
@@ -250,15 +251,15 @@ fn halves(piece: Piece, split: Split) -> (Piece, Piece) {
   var inside = copy piece, outside = copy piece
   inside.region.allowed[split.dimension].retain_all(split.side)
   outside.region.allowed[split.dimension].remove_all(split.side)
-  proof half_is_lighter(inside, piece, split.dimension)
-  proof half_is_lighter(outside, piece, split.dimension)
+  proof half_is_less_work(inside, piece, split.dimension)
+  proof half_is_less_work(outside, piece, split.dimension)
   (inside, outside)
 }
 
 // Whether each condition on the dimension allows either none of the half's values or all of the
 // whole's. An open point then stays open if it's moved into this half, so the other can be skipped.
 fn is_free_of_conditions(half: Piece, whole: Piece, scopes: [Scope], dimension: Size) -> Bool {
-  proved require whole.fits(scopes) and half.is_part_of(whole, dimension)
+  proved require whole.is_valid_for(scopes) and half.is_cut_from(whole, dimension)
   claim if result and whole.is_open(scopes) { half.is_open(scopes) } by {
     if result { open_point_moves(half, whole, scopes, dimension) }
   }
@@ -290,7 +291,7 @@ fn Piece.size_in(self, dimension: Size) -> Size {
 }
 
 proof fn open_point_moves(half: Piece, whole: Piece, scopes: [Scope], dimension: Size) {
-  require whole.fits(scopes) and half.is_part_of(whole, dimension)
+  require whole.is_valid_for(scopes) and half.is_cut_from(whole, dimension)
   require every cover in whole.covers {
     is_spared_by(scopes[cover], half.region, whole.region, dimension)
   }

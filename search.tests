@@ -27,10 +27,10 @@ test "it's right when many small covers leave little or nothing" {
   var rng = random.new(1)
   for _ in 0..500 {
     covers = List.filled_by(8 + rng.below(30), _ => {
-      Sample { left_out: [1 + rng.below(6), 1 + rng.below(6), rng.below(7)] }.region()
+      Sample { excluded: [1 + rng.below(6), 1 + rng.below(6), rng.below(7)] }.region()
     })
 
-    check_against_every_point(Sample { left_out: [0, 0, 0] }.region(), covers)
+    check_against_every_point(Sample { excluded: [0, 0, 0] }.region(), covers)
   }
 }
 
@@ -38,7 +38,7 @@ test "it finds the one point that's left, wherever that is" {
   var points = all_points()
   gap = points.remove(each(0..27))
   covers = points.map(point => region_of(point.map(value => [value])))
-  expect outside_all(Sample { left_out: [0, 0, 0] }.region(), covers) == gap
+  expect outside_all(Sample { excluded: [0, 0, 0] }.region(), covers) == gap
 }
 
 test "it doesn't list the points" {

@@ -108,7 +108,7 @@ pub type Setting<Value: Owned + Copy> {
 } where scopes.size == rules.size and have_dimensions(scopes, precedence, dimensions.count())
   claim every rule in 0..@rules.size {
     @dimensions.region_of(@rules[rule].when) returns region
-      and region.is_part_of(@dimensions.space())
+      and region.is_within(@dimensions.space())
       and identical(@scopes[rule], Scope(region, @dimensions.space()))
   }
   claim every scope in @scopes { identical(scope.space, @dimensions.space()) }
@@ -265,7 +265,7 @@ pub fn Setting.audit(self) -> List<Conflict<Value>> {
   }
 
   claim every conflict in result { @is_written_in_order(conflict) }
-  claim are_in_order(result)
+  claim are_in_order_of_name(result)
 
   index = Index(@scopes, @dimensions.space())
   var conflicts = List<Conflict<Value>>(), beaters = BeaterCache()
@@ -496,7 +496,7 @@ spec fn Setting.is_written_in_order(self, conflict: Conflict<Value>) -> Bool {
 }
 
 // The order is strict, so no pair is there twice.
-spec fn are_in_order<Value: Owned>(conflicts: [Conflict<Value>]) -> Bool {
+spec fn are_in_order_of_name<Value: Owned>(conflicts: [Conflict<Value>]) -> Bool {
   every later in 0..conflicts.size {
     every earlier in 0..later {
       comes_before(conflicts[earlier], conflicts[later].first.rule, conflicts[later].second.rule)

@@ -48,7 +48,7 @@ pub fn tied_point(
   if not cache.by_rule.has(b) { cache.by_rule[b] = beaters_of(index, precedence, b) }
 
   // A broad rule may have thousands of beaters, of which only those near the overlap can matter.
-  overlap = index.scopes[a].part_of(index.region_of(b))
+  overlap = index.scopes[a].intersection(index.region_of(b))
   var near = copy cache.by_rule[a]
   near.add_all(cache.by_rule[b])
   near.retain_all(index.near(overlap))

@@ -23,26 +23,26 @@ spec fn allows(region: Region, dimension: Int, value: Int) -> Bool {
     and region.allowed[dimension].has(value)
 }
 
-// A piece's two halves each weigh at most a third as much as it does, so each pass of the search
-// makes the stack lighter.
-spec fn Piece.weight(self) -> Int {
+// A limit on how many passes of the search a piece can take. Each of its two halves has at most a
+// third of its bound, so every pass lowers the stack's total.
+spec fn Piece.work_bound(self) -> Int {
   claim result >= 1
 
   Int(3).power(value_count(@region))
 }
 
-proof fn part_is_no_heavier(part: Piece, whole: Piece) {
-  require part.region.is_part_of(whole.region)
-  claim part.weight() <= whole.weight()
+proof fn part_is_no_more_work(part: Piece, whole: Piece) {
+  require part.region.is_within(whole.region)
+  claim part.work_bound() <= whole.work_bound()
 
   part_has_no_more_values(part.region, whole.region)
   power_grows_with_exponent(3, value_count(part.region), value_count(whole.region))
 }
 
-proof fn half_is_lighter(half: Piece, whole: Piece, dimension: Size) {
-  require half.region.is_part_of(whole.region) and dimension < whole.region.allowed.size
+proof fn half_is_less_work(half: Piece, whole: Piece, dimension: Size) {
+  require half.region.is_within(whole.region) and dimension < whole.region.allowed.size
   require not whole.region.is_within_in(half.region, dimension)
-  claim 3 * half.weight() <= whole.weight()
+  claim 3 * half.work_bound() <= whole.work_bound()
 
   prove every lost: Size {
     if allows(whole.region, dimension, lost) and not allows(half.region, dimension, lost) {
@@ -67,7 +67,7 @@ proof fn half_is_lighter(half: Piece, whole: Piece, dimension: Size) {
 }
 
 proof fn part_has_no_more_values(part: Region, whole: Region) {
-  require part.is_part_of(whole)
+  require part.is_within(whole)
   claim every dimension in 0..whole.allowed.size {
     value_count_in(part, dimension) <= value_count_in(whole, dimension)
   }

@@ -12,7 +12,7 @@ internal proof fn same_rules_make_same_setting(a: Setting<Int>, b: Setting<Int>)
   permutation_sorted(a.rules, b.rules, (x, y) => x.name < y.name)
 }
 
-// Only one error fits the claims of `Setting.new`, and it fits any shuffle of the rules too.
+// Only one error meets the claims of `Setting.new`, and it does so for any shuffle of the rules.
 internal proof fn same_rules_have_same_mistake(
   dimensions: Dimensions,
   a: List<Rule<Int>>,

@@ -1,6 +1,6 @@
 import specificity { Dimensions, Rule, Setting, equal }
 import /workloads/workload { rule }
-import ./service { is_within }
+import ./service { is_close }
 
 // Audits these rules along with two that disagree for a pro in the EU or the UK.
 fn report_with(more: [Rule<Int>]) -> List<Text> {
@@ -63,7 +63,7 @@ test "two rules that each agree with a third are still compared with each other"
     rule("bob", 3, [("user", ["bob"])]),
   ]
 
-  expect Setting(dimensions, rules, is_within(_, _, 1)).audit().map(conflict => "{conflict}")
+  expect Setting(dimensions, rules, is_close(_, _, 1)).audit().map(conflict => "{conflict}")
     == [`"bob" gives 3 but "bolt" gives 1 when tenant=bolt, user=bob`]
 }
 
@@ -76,7 +76,7 @@ test "the values of rules that don't overlap aren't compared, however broad the 
     rule("high", Int.max_value(), [("level", levels[edge..])]),
   ]
 
-  expect Setting(Dimensions([("level", levels)]), rules, is_within(_, _, 1)).audit().is_empty()
+  expect Setting(Dimensions([("level", levels)]), rules, is_close(_, _, 1)).audit().is_empty()
 }
 
 test "a conflict's line has no escapes, and gives a value once even if it's listed twice" {

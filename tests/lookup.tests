@@ -1,5 +1,5 @@
 import specificity { Candidate, Dimensions, Rule, Setting, equal }
-import ./service { context, is_within, limit_of, service }
+import ./service { context, is_close, limit_of, service }
 
 // These all match a pro in the EU, and none is more specific than another.
 fn rivals<Value: Owned>(take a: Value, take b: Value, take c: Value) -> List<Rule<Value>> {
@@ -66,7 +66,7 @@ test "rules that agree are all named, and the first name gives the value" {
 }
 
 test "two values that are each close to a third can still disagree" {
-  limit = Setting(service(), rivals(10, 9, 11), is_within(_, _, 1))
+  limit = Setting(service(), rivals(10, 9, 11), is_close(_, _, 1))
   expect limit.lookup(context("eu", "free", "acme")) == :found(10, ["a", "b"])
   expect limit.lookup(context("eu", "pro", "acme")) is :ambiguous([_, _, _])
 }

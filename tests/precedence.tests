@@ -1,7 +1,7 @@
 import specificity { Candidate, Loser, Rule, Setting, equal }
 import /workloads/workload { rule }
 import ./service {
-  context, eu_pro, is_within, limit_of, paid_and_small, pro_and_anyone, reported_pairs, two_of_each,
+  context, eu_pro, is_close, limit_of, paid_and_small, pro_and_anyone, reported_pairs, two_of_each,
   usual_rules,
 }
 
@@ -64,7 +64,7 @@ fn europe_and_pro() -> List<Rule<Int>> {
 }
 
 test "a precedence can change which of two equal values comes back" {
-  plain = Setting(two_of_each(), europe_and_pro(), is_within(_, _, 1))
+  plain = Setting(two_of_each(), europe_and_pro(), is_close(_, _, 1))
   ranked = plain.with_precedence(["tier"])
   expect plain.lookup(context("eu", "pro", "acme")) == :found(10, ["europe", "pro"])
   expect ranked.lookup(context("eu", "pro", "acme")) == :found(11, ["pro"])

@@ -58,4 +58,4 @@ pub fn reported_pairs(limit: Setting<Int>) -> List<(Text, Text)> {
 }
 
 // An equality that isn't transitive.
-pub fn is_within(a: Int, b: Int, tolerance: Int) -> Bool { (a - b).abs() <= tolerance }
+pub fn is_close(a: Int, b: Int, tolerance: Int) -> Bool { (a - b).abs() <= tolerance }
