@@ -1,5 +1,7 @@
 // Sets of contexts, with dimensions numbered from 0 and their values from 1.
 
+part proofs/subsets
+
 import bitset { BitSet }
 
 // The number that no declared value has. It's kept for a dimension that a context leaves out.
@@ -59,26 +61,4 @@ pub fn Region.first_point(self) -> Point? {
   var point = Point()
   for values in @allowed { point.push(try values.first_from(0)) }
   point
-}
-
-// Any value that a allows can be swapped into one of its points, which is then in b too.
-pub proof fn subset_is_within(a: Region, b: Region) {
-  require a.allowed.size == b.allowed.size
-  claim every point: Point {
-    if a.has_point(point) and a.is_subset_of(b) {
-      every dimension in 0..a.allowed.size {
-        every value: Size {
-          if a.allowed[dimension].has(value) { b.allowed[dimension].has(value) }
-        }
-      }
-    }
-  } by {
-    prove every dimension in 0..a.allowed.size {
-      every value: Size {
-        if a.allowed[dimension].has(value) { b.allowed[dimension].has(value) }
-      }
-    } by {
-      prove a.has_point(point.with_item_at(dimension, value))
-    }
-  }
 }

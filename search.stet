@@ -6,7 +6,7 @@
 //
 // guide.stet says where to split, which decides how long all of this takes.
 
-part proofs/search_ends
+part proofs/search_ends, proofs/skipped_half
 
 import ./guide { Guide, Split }
 import ./region { Point, Region }
@@ -288,26 +288,4 @@ fn Piece.size_in(self, dimension: Size) -> Size {
   proved require dimension < @region.allowed.size
 
   @region.allowed[dimension].count()
-}
-
-proof fn open_point_moves(half: Piece, whole: Piece, scopes: [Scope], dimension: Size) {
-  require whole.is_valid_for(scopes) and half.is_cut_from(whole, dimension)
-  require every cover in whole.covers {
-    is_spared_by(scopes[cover], half.region, whole.region, dimension)
-  }
-
-  claim if whole.is_open(scopes) { half.is_open(scopes) }
-
-  prove every point: Point {
-    every value: Size {
-      if whole.is_open_at(scopes, point) and half.region.allowed[dimension].has(value) {
-        half.is_open(scopes)
-      }
-    }
-  } by {
-    // The moved point meets no condition that it didn't meet before.
-    moved = point.with_item_at(dimension, value)
-    prove half.region.has_point(moved)
-    prove half.is_open_at(scopes, moved)
-  }
 }
