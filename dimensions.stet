@@ -68,131 +68,6 @@ OptionalError is Shown {
   }
 }
 
-// These are the declared dimensions, each with its declared values, and there are no others.
-internal spec fn Dimensions.is_declared_by(self, declared: [Subset]) -> Bool {
-  @values.size == declared.size and every at in 0..declared.size {
-    @names.position(declared[at].0) == at
-      and every value: Text { @values[at].has(value) == declared[at].1.has(value) }
-  }
-}
-
-internal spec fn Dimensions.is_optional(self, name: Str) -> Bool {
-  @names.position(name) is some(dimension) and @optional.has(dimension)
-}
-
-// A context may have this number in this dimension.
-spec fn Dimensions.has_number(self, dimension: Int, number: Int) -> Bool {
-  0 <= dimension < @values.size
-    and (1 <= number <= @values[dimension].size
-      or (number == left_out and @optional.has(dimension)))
-}
-
-spec fn Dimensions.is_number_of(self, dimension: Int, value: Str, number: Int) -> Bool {
-  0 <= dimension < @values.size
-    and @values[dimension].position(value) is some(at)
-    and number == at + 1
-}
-
-// The point has a declared value for each dimension, or leaves out one that's optional.
-internal spec fn Dimensions.has_point(self, point: [Size]) -> Bool {
-  point.size == @values.size
-    and every dimension in 0..point.size { @has_number(dimension, point[dimension]) }
-}
-
-// The point's value in the dimension with this name is the value with that name.
-internal spec fn Dimensions.is_chosen(self, point: [Size], name: Str, value: Str) -> Bool {
-  @names.position(name) is some(dimension)
-    and dimension < point.size
-    and @is_number_of(dimension, value, point[dimension])
-}
-
-// The spec's meaning of "matches".
-internal spec fn Dimensions.matches(self, conditions: [Subset], point: [Size]) -> Bool {
-  @has_point(point) and every condition in conditions {
-    any value in condition.1 { @is_chosen(point, condition.0, value) }
-  }
-}
-
-internal spec fn Dimensions.declares(self, name: Str, value: Str) -> Bool {
-  @names.position(name) is some(dimension)
-    and dimension < @values.size
-    and @values[dimension].has(value)
-}
-
-// Each condition is on a different declared dimension, and lists only its declared values.
-internal spec fn Dimensions.accepts_conditions(self, conditions: [Subset]) -> Bool {
-  conditions.all_distinct(condition => condition.0) and every condition in conditions {
-    @names.has(condition.0) and every value in condition.1 { @declares(condition.0, value) }
-  }
-}
-
-spec fn Dimensions.is_given(self, context: [(Text, Text)], dimension: Int) -> Bool {
-  any choice in context { @names.position(choice.0) == dimension }
-}
-
-// The context gives dimensions one declared value each, and lacks only those that are optional.
-internal spec fn Dimensions.accepts_context(self, context: [(Text, Text)]) -> Bool {
-  context.all_distinct(choice => choice.0)
-    and (every choice in context { @declares(choice.0, choice.1) })
-    and every dimension in 0..@names.size {
-      @optional.has(dimension) or @is_given(context, dimension)
-    }
-}
-
-// The context is this point, written with names.
-internal spec fn Dimensions.spells(self, context: [(Text, Text)], point: [Size]) -> Bool {
-  @accepts_context(context)
-    and @has_point(point)
-    and (every choice in context { @is_chosen(point, choice.0, choice.1) })
-    and every dimension in 0..point.size {
-      point[dimension] == left_out or @is_given(context, dimension)
-    }
-}
-
-internal spec fn Dimensions.is_in_declared_order(self, context: [(Text, Text)]) -> Bool {
-  every later in 0..context.size {
-    every earlier in 0..later {
-      @names.position(context[earlier].0) is some(first)
-        and @names.position(context[later].0) is some(second)
-        and first < second
-    }
-  }
-}
-
-internal spec fn Dimensions.accepts_precedence(self, names: [Text]) -> Bool {
-  every at in 0..names.size { @accepts_entry(names, at) }
-}
-
-spec fn Dimensions.accepts_entry(self, names: [Text], at: Int) -> Bool {
-  0 <= at < names.size
-    and @names.has(names[at])
-    and every earlier in 0..at { names[earlier] != names[at] }
-}
-
-// The error gives the first entry that's wrong, and says what's wrong with it.
-internal spec fn Dimensions.is_first_bad_entry(
-  self,
-  names: [Text],
-  error: PrecedenceError,
-) -> Bool {
-  any at in 0..names.size {
-    (every earlier in 0..at { @accepts_entry(names, earlier) }) and match error {
-      :unknown_dimension(name) => name == names[at] and not @names.has(name)
-      :repeated_dimension(name) => name == names[at] and names[..at].has(name)
-    }
-  }
-}
-
-internal spec fn Dimensions.is_named(self, dimension: Int, name: Str) -> Bool {
-  @names.position(name) is some(number) and number == dimension
-}
-
-// The names are this precedence's dimensions, in its order.
-internal spec fn Dimensions.spells_precedence(self, names: [Text], precedence: [Size]) -> Bool {
-  precedence.size == names.size
-    and every at in 0..names.size { @is_named(precedence[at], names[at]) }
-}
-
 // Declares each dimension with all of its values.
 pub fn Dimensions.new(declared: [Subset]) -> Dimensions fails DimensionError {
   claim succeeds
@@ -400,4 +275,131 @@ fn Dimensions.value_numbers(self, dimension: Size, values: [Text]) -> BitSet fai
   var numbers = BitSet.new()
   for value in values { numbers.add(@value_number(dimension, value)) }
   numbers
+}
+
+// The rest of this file defines the terms that claims use. None of it runs.
+
+// These are the declared dimensions, each with its declared values, and there are no others.
+internal spec fn Dimensions.is_declared_by(self, declared: [Subset]) -> Bool {
+  @values.size == declared.size and every at in 0..declared.size {
+    @names.position(declared[at].0) == at
+      and every value: Text { @values[at].has(value) == declared[at].1.has(value) }
+  }
+}
+
+internal spec fn Dimensions.is_optional(self, name: Str) -> Bool {
+  @names.position(name) is some(dimension) and @optional.has(dimension)
+}
+
+// A context may have this number in this dimension.
+spec fn Dimensions.has_number(self, dimension: Int, number: Int) -> Bool {
+  0 <= dimension < @values.size
+    and (1 <= number <= @values[dimension].size
+      or (number == left_out and @optional.has(dimension)))
+}
+
+spec fn Dimensions.is_number_of(self, dimension: Int, value: Str, number: Int) -> Bool {
+  0 <= dimension < @values.size
+    and @values[dimension].position(value) is some(at)
+    and number == at + 1
+}
+
+// The point has a declared value for each dimension, or leaves out one that's optional.
+internal spec fn Dimensions.has_point(self, point: [Size]) -> Bool {
+  point.size == @values.size
+    and every dimension in 0..point.size { @has_number(dimension, point[dimension]) }
+}
+
+// The point's value in the dimension with this name is the value with that name.
+internal spec fn Dimensions.is_chosen(self, point: [Size], name: Str, value: Str) -> Bool {
+  @names.position(name) is some(dimension)
+    and dimension < point.size
+    and @is_number_of(dimension, value, point[dimension])
+}
+
+// The spec's meaning of "matches".
+internal spec fn Dimensions.matches(self, conditions: [Subset], point: [Size]) -> Bool {
+  @has_point(point) and every condition in conditions {
+    any value in condition.1 { @is_chosen(point, condition.0, value) }
+  }
+}
+
+internal spec fn Dimensions.declares(self, name: Str, value: Str) -> Bool {
+  @names.position(name) is some(dimension)
+    and dimension < @values.size
+    and @values[dimension].has(value)
+}
+
+// Each condition is on a different declared dimension, and lists only its declared values.
+internal spec fn Dimensions.accepts_conditions(self, conditions: [Subset]) -> Bool {
+  conditions.all_distinct(condition => condition.0) and every condition in conditions {
+    @names.has(condition.0) and every value in condition.1 { @declares(condition.0, value) }
+  }
+}
+
+spec fn Dimensions.is_given(self, context: [(Text, Text)], dimension: Int) -> Bool {
+  any choice in context { @names.position(choice.0) == dimension }
+}
+
+// The context gives dimensions one declared value each, and lacks only those that are optional.
+internal spec fn Dimensions.accepts_context(self, context: [(Text, Text)]) -> Bool {
+  context.all_distinct(choice => choice.0)
+    and (every choice in context { @declares(choice.0, choice.1) })
+    and every dimension in 0..@names.size {
+      @optional.has(dimension) or @is_given(context, dimension)
+    }
+}
+
+// The context is this point, written with names.
+internal spec fn Dimensions.spells(self, context: [(Text, Text)], point: [Size]) -> Bool {
+  @accepts_context(context)
+    and @has_point(point)
+    and (every choice in context { @is_chosen(point, choice.0, choice.1) })
+    and every dimension in 0..point.size {
+      point[dimension] == left_out or @is_given(context, dimension)
+    }
+}
+
+internal spec fn Dimensions.is_in_declared_order(self, context: [(Text, Text)]) -> Bool {
+  every later in 0..context.size {
+    every earlier in 0..later {
+      @names.position(context[earlier].0) is some(first)
+        and @names.position(context[later].0) is some(second)
+        and first < second
+    }
+  }
+}
+
+internal spec fn Dimensions.accepts_precedence(self, names: [Text]) -> Bool {
+  every at in 0..names.size { @accepts_entry(names, at) }
+}
+
+spec fn Dimensions.accepts_entry(self, names: [Text], at: Int) -> Bool {
+  0 <= at < names.size
+    and @names.has(names[at])
+    and every earlier in 0..at { names[earlier] != names[at] }
+}
+
+// The error gives the first entry that's wrong, and says what's wrong with it.
+internal spec fn Dimensions.is_first_bad_entry(
+  self,
+  names: [Text],
+  error: PrecedenceError,
+) -> Bool {
+  any at in 0..names.size {
+    (every earlier in 0..at { @accepts_entry(names, earlier) }) and match error {
+      :unknown_dimension(name) => name == names[at] and not @names.has(name)
+      :repeated_dimension(name) => name == names[at] and names[..at].has(name)
+    }
+  }
+}
+
+internal spec fn Dimensions.is_named(self, dimension: Int, name: Str) -> Bool {
+  @names.position(name) is some(number) and number == dimension
+}
+
+// The names are this precedence's dimensions, in its order.
+internal spec fn Dimensions.spells_precedence(self, names: [Text], precedence: [Size]) -> Bool {
+  precedence.size == names.size
+    and every at in 0..names.size { @is_named(precedence[at], names[at]) }
 }

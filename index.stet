@@ -40,16 +40,6 @@ pub type Index {
 // so is one that doesn't mention the dimension.
 data Column { limit: Size, mentioning: BitSet, broad: BitSet, by_value: Map<Size, BitSet> }
 
-spec fn Column.lists(self, rule: Int, values: BitSet) -> Bool {
-  every value: Size {
-    if values.has(value) { @lists_under(rule, value) }
-  }
-}
-
-spec fn Column.lists_under(self, rule: Int, value: Size) -> Bool {
-  @broad.has(rule) or (@by_value.get(value) is some(rules) and rules.has(rule))
-}
-
 pub fn Index.new(scopes: [Scope], take space: Region) -> Index {
   proved require every scope in scopes { identical(scope.space, space) }
   claim identical(result.scopes, scopes) and identical(result.space, old space)
@@ -244,4 +234,16 @@ fn Column.under_any(self, values: BitSet) -> BitSet {
   }
 
   found
+}
+
+// The rest of this file defines the terms that claims use. None of it runs.
+
+spec fn Column.lists(self, rule: Int, values: BitSet) -> Bool {
+  every value: Size {
+    if values.has(value) { @lists_under(rule, value) }
+  }
+}
+
+spec fn Column.lists_under(self, rule: Int, value: Size) -> Bool {
+  @broad.has(rule) or (@by_value.get(value) is some(rules) and rules.has(rule))
 }

@@ -12,49 +12,6 @@ pub type Precedence = List<Size>
 // Why one rule beats another: it's more specific, or this dimension of the precedence decided.
 pub type Advantage = more_specific | dimension(Size)
 
-// A more specific rule beats a broader one, and where neither is, the precedence decides. SPEC.md
-// has no precedence, so this follows the rule on beating in NOTES.md.
-pub spec fn beats(a: Region, b: Region, precedence: [Size]) -> Bool {
-  a.is_strict_subset_of(b)
-    or (not b.is_strict_subset_of(a)
-      and any place in 0..precedence.size { is_ahead_at(a, b, precedence, place) })
-}
-
-// The advantage is that a is more specific if it is, and otherwise the dimension that decides.
-pub spec fn is_reason(a: Region, b: Region, precedence: [Size], reason: Advantage) -> Bool {
-  match reason {
-    :more_specific => a.is_strict_subset_of(b)
-    :dimension(dimension) => not a.is_strict_subset_of(b) and any place in 0..precedence.size {
-      precedence[place] == dimension and is_ahead_at(a, b, precedence, place)
-    }
-  }
-}
-
-// The two first differ at this place in the precedence, and a allows a strict subset there.
-pub spec fn is_ahead_at(a: Region, b: Region, precedence: [Size], place: Int) -> Bool {
-  0 <= place < precedence.size
-    and (every earlier in 0..place { are_level_in(a, b, precedence[earlier]) })
-    and a.has_values_within(b, precedence[place])
-    and not b.has_values_within(a, precedence[place])
-}
-
-spec fn are_level_in(a: Region, b: Region, dimension: Int) -> Bool {
-  a.has_values_within(b, dimension) and b.has_values_within(a, dimension)
-}
-
-// Under either precedence, the same rules beat one another, and for the same reasons.
-pub spec fn rank_alike(scopes: [Scope], one: [Size], other: [Size]) -> Bool {
-  every a in scopes {
-    every b in scopes { are_ranked_alike(a.region, b.region, one, other) }
-  }
-}
-
-spec fn are_ranked_alike(a: Region, b: Region, one: [Size], other: [Size]) -> Bool {
-  beats(a, b, one) == beats(a, b, other) and every reason: Advantage {
-    is_reason(a, b, one, reason) == is_reason(a, b, other, reason)
-  }
-}
-
 // Returns why a beats b, or none if it doesn't. That's only exact if neither is empty, which is
 // enough, since an empty one matches no context.
 pub fn advantage(a: Scope, b: Scope, precedence: [Size]) -> Advantage? {
@@ -121,4 +78,49 @@ pub fn without_unmentioned(precedence: [Size], scopes: [Scope]) -> Precedence {
   }
 
   kept
+}
+
+// The rest of this file defines the terms that claims use. None of it runs.
+
+// A more specific rule beats a broader one, and where neither is, the precedence decides. SPEC.md
+// has no precedence, so this follows the rule on beating in NOTES.md.
+pub spec fn beats(a: Region, b: Region, precedence: [Size]) -> Bool {
+  a.is_strict_subset_of(b)
+    or (not b.is_strict_subset_of(a)
+      and any place in 0..precedence.size { is_ahead_at(a, b, precedence, place) })
+}
+
+// The advantage is that a is more specific if it is, and otherwise the dimension that decides.
+pub spec fn is_reason(a: Region, b: Region, precedence: [Size], reason: Advantage) -> Bool {
+  match reason {
+    :more_specific => a.is_strict_subset_of(b)
+    :dimension(dimension) => not a.is_strict_subset_of(b) and any place in 0..precedence.size {
+      precedence[place] == dimension and is_ahead_at(a, b, precedence, place)
+    }
+  }
+}
+
+// The two first differ at this place in the precedence, and a allows a strict subset there.
+pub spec fn is_ahead_at(a: Region, b: Region, precedence: [Size], place: Int) -> Bool {
+  0 <= place < precedence.size
+    and (every earlier in 0..place { are_level_in(a, b, precedence[earlier]) })
+    and a.has_values_within(b, precedence[place])
+    and not b.has_values_within(a, precedence[place])
+}
+
+spec fn are_level_in(a: Region, b: Region, dimension: Int) -> Bool {
+  a.has_values_within(b, dimension) and b.has_values_within(a, dimension)
+}
+
+// Under either precedence, the same rules beat one another, and for the same reasons.
+pub spec fn rank_alike(scopes: [Scope], one: [Size], other: [Size]) -> Bool {
+  every a in scopes {
+    every b in scopes { are_ranked_alike(a.region, b.region, one, other) }
+  }
+}
+
+spec fn are_ranked_alike(a: Region, b: Region, one: [Size], other: [Size]) -> Bool {
+  beats(a, b, one) == beats(a, b, other) and every reason: Advantage {
+    is_reason(a, b, one, reason) == is_reason(a, b, other, reason)
+  }
 }

@@ -15,45 +15,6 @@ import ./scope { Scope, share_a_space }
 // A rule that matches but doesn't win, the first winner that beats it, and why that does.
 pub data Defeat { loser: Size, winner: Size, reason: Advantage }
 
-// The rule matches the point, and no rule that matches it beats the rule.
-pub spec fn wins_at(scopes: [Scope], precedence: [Size], rule: Int, point: [Size]) -> Bool {
-  0 <= rule < scopes.size and scopes[rule].has_point(point) and every other in 0..scopes.size {
-    not (scopes[other].has_point(point)
-      and beats(scopes[other].region, scopes[rule].region, precedence))
-  }
-}
-
-// The rule matches the point, and no rule that matches it has a strict subset of the rule's points.
-spec fn is_most_specific_at(scopes: [Scope], rule: Int, point: [Size]) -> Bool {
-  0 <= rule < scopes.size and scopes[rule].has_point(point) and every other in 0..scopes.size {
-    not (scopes[other].has_point(point)
-      and scopes[other].region.is_strict_subset_of(scopes[rule].region))
-  }
-}
-
-pub spec fn loses_at(scopes: [Scope], precedence: [Size], rule: Int, point: [Size]) -> Bool {
-  0 <= rule < scopes.size
-    and scopes[rule].has_point(point)
-    and not wins_at(scopes, precedence, rule, point)
-}
-
-// All that the defeat says is so at the point.
-pub spec fn Defeat.holds_at(self, scopes: [Scope], precedence: [Size], point: [Size]) -> Bool {
-  loses_at(scopes, precedence, @loser, point)
-    and wins_at(scopes, precedence, @winner, point)
-    and beats(scopes[@winner].region, scopes[@loser].region, precedence)
-    and is_reason(scopes[@winner].region, scopes[@loser].region, precedence, @reason)
-    and every earlier in 0..@winner {
-      not (wins_at(scopes, precedence, earlier, point)
-        and beats(scopes[earlier].region, scopes[@loser].region, precedence))
-    }
-}
-
-// The scopes all have the same space, and the point is in it.
-spec fn share_a_space_with(scopes: [Scope], point: [Size]) -> Bool {
-  share_a_space(scopes) and every scope in scopes { scope.space.has_point(point) }
-}
-
 // Returns the rules that match the point and that no rule which matches it beats, in order.
 pub fn winners(scopes: [Scope], precedence: [Size], point: Point) -> List<Size> {
   require scopes.all(scope => scope.dimension_count == point.size)
@@ -212,4 +173,45 @@ pub fn defeats(scopes: [Scope], precedence: [Size], point: Point) -> List<Defeat
   }
 
   found
+}
+
+// The rest of this file defines the terms that claims use. None of it runs.
+
+// The rule matches the point, and no rule that matches it beats the rule.
+pub spec fn wins_at(scopes: [Scope], precedence: [Size], rule: Int, point: [Size]) -> Bool {
+  0 <= rule < scopes.size and scopes[rule].has_point(point) and every other in 0..scopes.size {
+    not (scopes[other].has_point(point)
+      and beats(scopes[other].region, scopes[rule].region, precedence))
+  }
+}
+
+// The rule matches the point, and no rule that matches it has a strict subset of the rule's points.
+spec fn is_most_specific_at(scopes: [Scope], rule: Int, point: [Size]) -> Bool {
+  0 <= rule < scopes.size and scopes[rule].has_point(point) and every other in 0..scopes.size {
+    not (scopes[other].has_point(point)
+      and scopes[other].region.is_strict_subset_of(scopes[rule].region))
+  }
+}
+
+pub spec fn loses_at(scopes: [Scope], precedence: [Size], rule: Int, point: [Size]) -> Bool {
+  0 <= rule < scopes.size
+    and scopes[rule].has_point(point)
+    and not wins_at(scopes, precedence, rule, point)
+}
+
+// All that the defeat says is so at the point.
+pub spec fn Defeat.holds_at(self, scopes: [Scope], precedence: [Size], point: [Size]) -> Bool {
+  loses_at(scopes, precedence, @loser, point)
+    and wins_at(scopes, precedence, @winner, point)
+    and beats(scopes[@winner].region, scopes[@loser].region, precedence)
+    and is_reason(scopes[@winner].region, scopes[@loser].region, precedence, @reason)
+    and every earlier in 0..@winner {
+      not (wins_at(scopes, precedence, earlier, point)
+        and beats(scopes[earlier].region, scopes[@loser].region, precedence))
+    }
+}
+
+// The scopes all have the same space, and the point is in it.
+spec fn share_a_space_with(scopes: [Scope], point: [Size]) -> Bool {
+  share_a_space(scopes) and every scope in scopes { scope.space.has_point(point) }
 }

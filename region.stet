@@ -13,6 +13,17 @@ pub type Point = List<Size>
 // The points whose value in each dimension is one of that dimension's allowed values.
 pub data Region { allowed: List<BitSet> }
 
+// Returns the point that has the first allowed value of each dimension, unless the region is empty.
+pub fn Region.first_point(self) -> Point? {
+  claim if result is some(point) { @has_point(point) } else { not @is_inhabited() }
+
+  var point = Point()
+  for values in @allowed { point.push(try values.first_from(0)) }
+  point
+}
+
+// The rest of this file defines the terms that claims use. None of it runs.
+
 pub spec fn Region.has_point(self, point: [Size]) -> Bool {
   point.size == @allowed.size
     and every dimension in 0..@allowed.size { @allowed[dimension].has(point[dimension]) }
@@ -52,13 +63,4 @@ pub spec fn Region.has_values_within(self, other: Region, dimension: Int) -> Boo
   0 <= dimension < @allowed.size and dimension < other.allowed.size and every value: Size {
     if value != left_out and @allowed[dimension].has(value) { other.allowed[dimension].has(value) }
   }
-}
-
-// Returns the point that has the first allowed value of each dimension, unless the region is empty.
-pub fn Region.first_point(self) -> Point? {
-  claim if result is some(point) { @has_point(point) } else { not @is_inhabited() }
-
-  var point = Point()
-  for values in @allowed { point.push(try values.first_from(0)) }
-  point
 }

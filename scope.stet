@@ -26,39 +26,6 @@ pub type Scope {
   }
   claim are_in_order_of_dimension(@conditions)
 
-// The condition has the region's values in its dimension, which are fewer than the space's.
-spec fn Condition.describes(self, region: Region, space: Region) -> Bool {
-  @dimension < region.allowed.size
-    and identical(@values, region.allowed[@dimension])
-    and not space.is_within_in(region, @dimension)
-    and @lists_all == space.has_values_within(region, @dimension)
-}
-
-pub spec fn mentions(conditions: [Condition], dimension: Int) -> Bool {
-  any condition in conditions { condition.dimension == dimension }
-}
-
-spec fn are_in_order_of_dimension(conditions: [Condition]) -> Bool {
-  every later in 0..conditions.size {
-    every earlier in 0..later { conditions[earlier].dimension < conditions[later].dimension }
-  }
-}
-
-pub spec fn share_a_space(scopes: [Scope]) -> Bool {
-  every scope in scopes { identical(scope.space, scopes[0].space) }
-}
-
-pub spec fn Scope.has_point(self, point: [Size]) -> Bool { @region.has_point(point) }
-
-// The point meets every condition. For a point of the space, that's the same as `has_point`.
-pub spec fn Scope.admits(self, point: [Size]) -> Bool {
-  every condition in @conditions { condition.admits(point) }
-}
-
-pub spec fn Condition.admits(self, point: [Size]) -> Bool {
-  @dimension < point.size and @values.has(point[@dimension])
-}
-
 pub fn Scope.new(region: Region, space: Region) -> Scope {
   require region.allowed.size == space.allowed.size
   proved require region.is_within(space)
@@ -197,4 +164,39 @@ fn has_values(whole: BitSet, part: BitSet) -> Bool {
   var values = copy part
   values.remove(left_out)
   whole.has_all(values)
+}
+
+// The rest of this file defines the terms that claims use. None of it runs.
+
+// The condition has the region's values in its dimension, which are fewer than the space's.
+spec fn Condition.describes(self, region: Region, space: Region) -> Bool {
+  @dimension < region.allowed.size
+    and identical(@values, region.allowed[@dimension])
+    and not space.is_within_in(region, @dimension)
+    and @lists_all == space.has_values_within(region, @dimension)
+}
+
+pub spec fn mentions(conditions: [Condition], dimension: Int) -> Bool {
+  any condition in conditions { condition.dimension == dimension }
+}
+
+spec fn are_in_order_of_dimension(conditions: [Condition]) -> Bool {
+  every later in 0..conditions.size {
+    every earlier in 0..later { conditions[earlier].dimension < conditions[later].dimension }
+  }
+}
+
+pub spec fn share_a_space(scopes: [Scope]) -> Bool {
+  every scope in scopes { identical(scope.space, scopes[0].space) }
+}
+
+pub spec fn Scope.has_point(self, point: [Size]) -> Bool { @region.has_point(point) }
+
+// The point meets every condition. For a point of the space, that's the same as `has_point`.
+pub spec fn Scope.admits(self, point: [Size]) -> Bool {
+  every condition in @conditions { condition.admits(point) }
+}
+
+pub spec fn Condition.admits(self, point: [Size]) -> Bool {
+  @dimension < point.size and @values.has(point[@dimension])
 }

@@ -16,69 +16,6 @@ import ./scope { Condition, Scope }
 // is a position in a list of scopes.
 data Piece { region: Region, covers: List<Size> }
 
-pub spec fn is_covered(scopes: [Scope], covers: [Size], point: [Size]) -> Bool {
-  any cover in covers { cover < scopes.size and scopes[cover].admits(point) }
-}
-
-spec fn Piece.is_valid_for(self, scopes: [Scope]) -> Bool {
-  (every scope in scopes { scope.dimension_count == @region.allowed.size })
-    and every cover in @covers { cover < scopes.size }
-}
-
-// The piece has this point, and none of its covers do.
-spec fn Piece.is_open_at(self, scopes: [Scope], point: [Size]) -> Bool {
-  @region.has_point(point) and not is_covered(scopes, @covers, point)
-}
-
-spec fn Piece.is_open(self, scopes: [Scope]) -> Bool {
-  any point: Point { @is_open_at(scopes, point) }
-}
-
-// This piece has some of the whole's values in one dimension, and is otherwise the same.
-spec fn Piece.is_cut_from(self, whole: Piece, dimension: Int) -> Bool {
-  @covers == whole.covers
-    and @region.is_within(whole.region)
-    and 0 <= dimension < @region.allowed.size
-    and (any value: Size { @region.allowed[dimension].has(value) })
-    and every other in 0..@region.allowed.size {
-      other == dimension or whole.region.is_within_in(@region, other)
-    }
-}
-
-// The region has a value that the condition allows.
-spec fn is_way_in(region: Region, condition: Condition) -> Bool {
-  condition.dimension < region.allowed.size and any value: Size {
-    region.allowed[condition.dimension].has(value) and condition.values.has(value)
-  }
-}
-
-// The region has a value that the condition doesn't allow.
-spec fn is_way_out(region: Region, condition: Condition) -> Bool {
-  condition.dimension < region.allowed.size and any value: Size {
-    region.allowed[condition.dimension].has(value) and not condition.values.has(value)
-  }
-}
-
-// The region has values on both sides of the split.
-spec fn divides(split: Split, region: Region) -> Bool {
-  split.dimension < region.allowed.size
-    and (any value: Size {
-      region.allowed[split.dimension].has(value) and split.side.has(value)
-    })
-    and any value: Size {
-      region.allowed[split.dimension].has(value) and not split.side.has(value)
-    }
-}
-
-// Each cover reaches into the region, and lacks some of its values.
-spec fn is_partly_in_each(region: Region, scopes: [Scope], covers: [Size]) -> Bool {
-  every cover in covers {
-    cover < scopes.size
-      and (every condition in scopes[cover].conditions { is_way_in(region, condition) })
-      and any condition in scopes[cover].conditions { is_way_out(region, condition) }
-  }
-}
-
 // Returns a point of `region` that's outside `scopes[cover]` for every cover, if there is one.
 pub fn uncovered_point(take region: Region, scopes: [Scope], take covers: List<Size>) -> Point? {
   proved require every scope in scopes { scope.dimension_count == region.allowed.size }
@@ -276,16 +213,81 @@ fn spares(cover: Scope, half: Region, whole: Region, dimension: Size) -> Bool {
     or condition.values.has_all(whole.allowed[dimension])
 }
 
+fn Piece.size_in(self, dimension: Size) -> Size {
+  proved require dimension < @region.allowed.size
+
+  @region.allowed[dimension].count()
+}
+
+// The rest of this file defines the terms that claims use. None of it runs.
+
+pub spec fn is_covered(scopes: [Scope], covers: [Size], point: [Size]) -> Bool {
+  any cover in covers { cover < scopes.size and scopes[cover].admits(point) }
+}
+
+spec fn Piece.is_valid_for(self, scopes: [Scope]) -> Bool {
+  (every scope in scopes { scope.dimension_count == @region.allowed.size })
+    and every cover in @covers { cover < scopes.size }
+}
+
+// The piece has this point, and none of its covers do.
+spec fn Piece.is_open_at(self, scopes: [Scope], point: [Size]) -> Bool {
+  @region.has_point(point) and not is_covered(scopes, @covers, point)
+}
+
+spec fn Piece.is_open(self, scopes: [Scope]) -> Bool {
+  any point: Point { @is_open_at(scopes, point) }
+}
+
+// This piece has some of the whole's values in one dimension, and is otherwise the same.
+spec fn Piece.is_cut_from(self, whole: Piece, dimension: Int) -> Bool {
+  @covers == whole.covers
+    and @region.is_within(whole.region)
+    and 0 <= dimension < @region.allowed.size
+    and (any value: Size { @region.allowed[dimension].has(value) })
+    and every other in 0..@region.allowed.size {
+      other == dimension or whole.region.is_within_in(@region, other)
+    }
+}
+
+// The region has a value that the condition allows.
+spec fn is_way_in(region: Region, condition: Condition) -> Bool {
+  condition.dimension < region.allowed.size and any value: Size {
+    region.allowed[condition.dimension].has(value) and condition.values.has(value)
+  }
+}
+
+// The region has a value that the condition doesn't allow.
+spec fn is_way_out(region: Region, condition: Condition) -> Bool {
+  condition.dimension < region.allowed.size and any value: Size {
+    region.allowed[condition.dimension].has(value) and not condition.values.has(value)
+  }
+}
+
+// The region has values on both sides of the split.
+spec fn divides(split: Split, region: Region) -> Bool {
+  split.dimension < region.allowed.size
+    and (any value: Size {
+      region.allowed[split.dimension].has(value) and split.side.has(value)
+    })
+    and any value: Size {
+      region.allowed[split.dimension].has(value) and not split.side.has(value)
+    }
+}
+
+// Each cover reaches into the region, and lacks some of its values.
+spec fn is_partly_in_each(region: Region, scopes: [Scope], covers: [Size]) -> Bool {
+  every cover in covers {
+    cover < scopes.size
+      and (every condition in scopes[cover].conditions { is_way_in(region, condition) })
+      and any condition in scopes[cover].conditions { is_way_out(region, condition) }
+  }
+}
+
 spec fn is_spared_by(cover: Scope, half: Region, whole: Region, dimension: Int) -> Bool {
   every condition in cover.conditions {
     condition.dimension != dimension
       or not is_way_in(half, condition)
       or not is_way_out(whole, condition)
   }
-}
-
-fn Piece.size_in(self, dimension: Size) -> Size {
-  proved require dimension < @region.allowed.size
-
-  @region.allowed[dimension].count()
 }

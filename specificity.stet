@@ -342,7 +342,7 @@ fn Setting.candidate(self, rule: Size) -> Candidate<Value> {
   Candidate { rule: @rules[rule].name, value: @rules[rule].value }
 }
 
-// The rest of this file defines the terms that the claims above use. None of it runs.
+// The rest of this file defines the terms that claims use. None of it runs.
 
 spec fn is_repeated<Value: Owned>(rules: [Rule<Value>], name: Str) -> Bool {
   rules.count(rule => rule.name == name) > 1

@@ -217,7 +217,7 @@ fn may_be_ahead(index: Index, precedence: [Size], rule: Size) -> BitSet {
   found
 }
 
-// The rest of this file defines the terms that the claims above use. None of it runs.
+// The rest of this file defines the terms that claims use. None of it runs.
 
 pub spec fn BeaterCache.is_right_for(self, scopes: [Scope], precedence: [Size]) -> Bool {
   every rule, beaters in @by_rule {
