@@ -1,6 +1,7 @@
 // The user's dimensions, and the translation between their names and the numbers in a Region.
 
 import bitset { BitSet }
+import ./order { is_ascending_by }
 import ./precedence { Precedence }
 import ./quoting { quoted }
 import ./region { Point, Region, left_out }
@@ -361,13 +362,8 @@ internal spec fn Dimensions.spells(self, context: [(Text, Text)], point: [Size])
 }
 
 internal spec fn Dimensions.is_in_declared_order(self, context: [(Text, Text)]) -> Bool {
-  every later in 0..context.size {
-    every earlier in 0..later {
-      @names.position(context[earlier].0) is some(first)
-        and @names.position(context[later].0) is some(second)
-        and first < second
-    }
-  }
+  (every choice in context { @names.has(choice.0) })
+    and is_ascending_by(context, choice => @names.position(choice.0) else 0)
 }
 
 internal spec fn Dimensions.accepts_precedence(self, names: [Text]) -> Bool {

@@ -7,7 +7,7 @@
 
 part proofs/losers
 
-import ./order { is_ascending }
+import ./order { is_ascending, is_ascending_by }
 import ./precedence { Advantage, advantage, beating_is_an_order, beats, is_reason }
 import ./region { Point, Region }
 import ./scope { Scope, share_a_space }
@@ -133,10 +133,7 @@ pub fn defeats(scopes: [Scope], precedence: [Size], point: Point) -> List<Defeat
     }
   }
 
-  claim every later in 0..result.size {
-    every earlier in 0..later { result[earlier].loser < result[later].loser }
-  }
-
+  claim is_ascending_by(result, defeat => defeat.loser)
   claim before advantage(a, b, _) { a.admits(point) and b.admits(point) }
 
   // Beating is transitive, so a rule that any match beats is beaten by one of the winners too.

@@ -6,6 +6,7 @@
 part proofs/conditions
 
 import bitset { BitSet }
+import ./order { is_ascending_by }
 import ./region { Point, Region, left_out, subset_is_within }
 
 // The values that a rule allows in one dimension. If it lists them all, it only rules out leaving
@@ -24,7 +25,7 @@ pub type Scope {
   claim every dimension in 0..@dimension_count {
     mentions(@conditions, dimension) or @space.is_within_in(@region, dimension)
   }
-  claim are_in_order_of_dimension(@conditions)
+  claim is_ascending_by(@conditions, condition => condition.dimension)
 
 pub fn Scope.new(region: Region, space: Region) -> Scope {
   require region.allowed.size == space.allowed.size
@@ -178,12 +179,6 @@ spec fn Condition.describes(self, region: Region, space: Region) -> Bool {
 
 pub spec fn mentions(conditions: [Condition], dimension: Int) -> Bool {
   any condition in conditions { condition.dimension == dimension }
-}
-
-spec fn are_in_order_of_dimension(conditions: [Condition]) -> Bool {
-  every later in 0..conditions.size {
-    every earlier in 0..later { conditions[earlier].dimension < conditions[later].dimension }
-  }
 }
 
 pub spec fn share_a_space(scopes: [Scope]) -> Bool {

@@ -13,6 +13,7 @@ part proofs/shuffles, proofs/winners
 
 import ./dimensions as naming
 import ./index { Index }
+import ./order { is_ascending, is_ascending_by }
 import ./precedence { Precedence, rank_alike, without_unmentioned }
 import ./quoting { quoted }
 import ./ranking { Defeat }
@@ -117,6 +118,7 @@ pub type Setting<Value: Owned + Copy> {
       @scopes[rule].has_point(point) == @dimensions.matches(@rules[rule].when, point)
     }
   }
+  // With `is_ascending_by` here, an importer's release needs a long search to prove the audit.
   claim every later in 0..@rules.size {
     every earlier in 0..later { @rules[earlier].name < @rules[later].name }
   }
@@ -310,9 +312,7 @@ pub fn Setting.never_winning(self) -> List<Text> {
     result.has(@rules[rule].name) == every point: Point { not @wins_at(rule, point) }
   }
 
-  claim every later in 0..result.size {
-    every earlier in 0..later { result[earlier] < result[later] }
-  }
+  claim is_ascending(result)
 
   index = Index(@scopes, @dimensions.space())
   var names = List<Text>()
@@ -429,13 +429,9 @@ spec fn Setting.goes_by_name(self, answer: Answer<Value>) -> Bool {
   match answer {
     :no_match => true
     :found(value, names) => not names.is_empty()
-      and (every later in 0..names.size {
-        every earlier in 0..later { names[earlier] < names[later] }
-      })
+      and is_ascending(names)
       and any rule in @rules { rule.name == names[0] and identical(value, rule.value) }
-    :ambiguous(candidates) => every later in 0..candidates.size {
-      every earlier in 0..later { candidates[earlier].rule < candidates[later].rule }
-    }
+    :ambiguous(candidates) => is_ascending_by(candidates, candidate => candidate.rule)
   }
 }
 
@@ -464,9 +460,7 @@ spec fn Setting.are_losers_at(self, losers: [Loser<Value>], point: [Size]) -> Bo
         any loser in losers { loser.rule == @rules[rule].name }
       }
     })
-    and every later in 0..losers.size {
-      every earlier in 0..later { losers[earlier].rule < losers[later].rule }
-    }
+    and is_ascending_by(losers, loser => loser.rule)
 }
 
 // The conflict's two rules clash in the context that it gives.
@@ -495,7 +489,8 @@ spec fn Setting.is_written_in_order(self, conflict: Conflict<Value>) -> Bool {
   conflict.first.rule < conflict.second.rule and @dimensions.is_in_declared_order(conflict.context)
 }
 
-// The order is strict, so no pair is there twice.
+// The order is strict, so no pair is there twice. Like the order of a setting's rules, it's spelled
+// out because `is_ascending_by` would slow an importer's release.
 spec fn are_in_order_of_name<Value: Owned>(conflicts: [Conflict<Value>]) -> Bool {
   every later in 0..conflicts.size {
     every earlier in 0..later {
