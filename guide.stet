@@ -1,5 +1,5 @@
-// Proposes where a search should split a region next. Any split gives the right answer, so all of
-// this only affects the time.
+// Proposes where a search should split a region next. Any split gives a right answer, so all of
+// this only affects the time, and which point is found if there are several.
 //
 // A cover that reaches into both halves has to be dealt with twice. So a good split parts the
 // covers, as one between tenants or at the root of a decision tree does. Not every cover counts the
@@ -17,7 +17,9 @@ pub type Guide {
   blame: List<F64>,
   dead_ends: F64 = 0.0,
 
-  // How many dead ends it takes before the other dimensions get their turn.
+  // How many dead ends it takes before the other dimensions get their turn. A thousand take a few
+  // milliseconds, so little is lost in a puzzle that doesn't matter. The figure isn't delicate: 10
+  // and 10,000 do about as well on bench/stalls.stet.
   patience: F64 = 1000.0,
 }
 
@@ -30,16 +32,18 @@ pub fn Guide.new(dimension_count: Size) -> Guide {
 
 pub fn Guide.dimension_count(self) -> Size { @blame.size }
 
+// This is false until `seed_blame` has run, and true for the rest of the search.
+pub fn Guide.has_blame(self) -> Bool { @blame.any(blame => blame > 0.0) }
+
 // There are no dead ends to go by at the first split, so one is shared out among all the covers.
-// That waits until then, because most searches never split.
-pub fn Guide.prepare(edit self, scopes: [Scope], covers: [Size]) {
+// `new` doesn't do this, because most searches never split.
+pub fn Guide.seed_blame(edit self, scopes: [Scope], covers: [Size]) {
   proved require every cover in covers {
     cover < scopes.size and scopes[cover].dimension_count == @dimension_count()
   }
 
   claim @dimension_count() == (old self).dimension_count()
 
-  if @blame.any(blame => blame > 0.0) { return }
   share = 1.0 / F64(covers.size)
   for cover in covers {
     for condition in scopes[cover].conditions { @blame[condition.dimension] += share }
@@ -62,7 +66,8 @@ pub fn Guide.note_dead_end(edit self, cover: Scope) {
   }
 }
 
-// Returns none if no split parts any covers that have weight.
+// Takes a split that leaves only one half to search if there is one, and otherwise the cleanest. It
+// returns none if no split parts any covers that have weight.
 pub fn Guide.propose(self, region: Region, scopes: [Scope], covers: [Size]) -> Split? {
   proved require region.allowed.size == @dimension_count()
   proved require every cover in covers {
@@ -72,14 +77,31 @@ pub fn Guide.propose(self, region: Region, scopes: [Scope], covers: [Size]) -> S
   claim result is not some(split) or split.dimension < region.allowed.size
 
   edges = @edges_by_dimension(region, scopes, covers)
+  split_off_untouched(region, edges) else cleanest_split(region, edges)
+}
 
-  // If some users have no rule of their own, the search need only look at those users.
+// Looks for a dimension in which some values are in no edge, and parts those from the rest. That
+// pays because of `is_free_of_conditions` in search.stet, which then has the search skip the rest.
+// So every cover that has an edge in that dimension is dropped, and no work is doubled.
+fn split_off_untouched(region: Region, edges: [List<Edge>]) -> Split? {
+  proved require edges.size == region.allowed.size
+  claim result is not some(split) or split.dimension < region.allowed.size
+
   for dimension, values in region.allowed {
     if edges[dimension].is_empty() { continue }
     var side = BitSet.new()
     for edge in edges[dimension] { side.add_all(edge.values) }
     if not side.has_all(values) { return Split { dimension, side } }
   }
+
+  none
+}
+
+// Tries two splits in each dimension, and scores each by the weight of that dimension's edges and
+// by how cleanly it parts them.
+fn cleanest_split(region: Region, edges: [List<Edge>]) -> Split? {
+  proved require edges.size == region.allowed.size
+  claim result is not some(split) or split.dimension < region.allowed.size
 
   // No split scores more than its dimension's edges weigh, so most dimensions needn't be tried.
   weights = edges.map(own => own.sum(edge => edge.weight))
@@ -124,6 +146,10 @@ fn Guide.edges_by_dimension(
       log_sum += logs[dimension]
     }
 
+    // Squaring makes blame count for more than share, which shrinks with each condition that a
+    // cover has. It's only a matter of tuning. The first power does about as well on
+    // bench/stalls.stet, but the cube stalls on a hard puzzle beside a crowd of rules that share
+    // its dimensions.
     mean_blame = (log_sum / F64(conditions.size)).exp()
     weight = share * mean_blame * mean_blame
     for condition in conditions {

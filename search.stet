@@ -57,7 +57,7 @@ pub fn uncovered_point(take region: Region, scopes: [Scope], take covers: List<S
       continue
     }
 
-    guide.prepare(scopes, piece.covers)
+    if not guide.has_blame() { guide.seed_blame(scopes, piece.covers) }
     split = choose_split(piece, scopes, guide)
     (inside, outside) = halves(piece, split)
     if is_free_of_conditions(outside, piece, scopes, split.dimension) {
@@ -195,6 +195,7 @@ fn halves(piece: Piece, split: Split) -> (Piece, Piece) {
 
 // Whether each condition on the dimension allows either none of the half's values or all of the
 // whole's. An open point then stays open if it's moved into this half, so the other can be skipped.
+// `split_off_untouched` in guide.stet looks for splits that leave such a half.
 fn is_free_of_conditions(half: Piece, whole: Piece, scopes: [Scope], dimension: Size) -> Bool {
   proved require whole.is_valid_for(scopes) and half.is_cut_from(whole, dimension)
   claim if result and whole.is_open(scopes) { half.is_open(scopes) } by {
