@@ -141,8 +141,9 @@ pub fn defeats(scopes: [Scope], precedence: [Size], point: Point) -> List<Defeat
   winning = winners(scopes, precedence, point)
   var found = List<Defeat>()
   for loser, scope in scopes {
-    // The defeats so far are true, and are those of just the losers before this one.
     invariant every defeat in found { defeat.loser < loser }
+
+    // The defeats so far are true, and are those of just the losers before this one.
     invariant if in_one_space {
       every defeat in found { defeat.holds_at(scopes, precedence, point) }
     }

@@ -113,7 +113,6 @@ pub fn Scope.is_narrower_than(self, other: Scope) -> Bool {
     result == @region.is_strict_subset_of(other.region)
   } by {
     subset_is_within(@region, other.region)
-    subset_is_within(other.region, @region)
   }
 
   @is_within(other) and not other.is_within(self)

@@ -17,9 +17,10 @@ proof fn open_point_moves(half: Piece, whole: Piece, scopes: [Scope], dimension:
       }
     }
   } by {
-    // The moved point meets no condition that it didn't meet before.
     moved = point.with_item_at(dimension, value)
     prove half.region.has_point(moved)
+
+    // The moved point meets no condition that it didn't meet before.
     prove half.is_open_at(scopes, moved)
   }
 }
